@@ -1,0 +1,28 @@
+// Helpers for the tests that run the real server, on a simulated network, disk and clock. Sam is a
+// supervisor, and Ann, Bo and Cy are operators.
+import server/scenarios { Reply, TestClient, as_user }
+import ./main
+
+pub fn token_of(name: Str) -> Text { "token-of-{name}-for-the-tests" }
+
+pub fn with_server(scene: fn()) {
+  tokens = ["sam", "ann", "bo", "cy"].map(name => "{name}:{token_of(name)}").join(",")
+  scenarios.run(main.main, settings: ["TOKENS={tokens}", "SUPERVISORS=sam"], scene)
+}
+
+pub fn person(name: Str) -> TestClient {
+  as_user(name).with_header("authorization", "Bearer {token_of(name)}")
+}
+
+// Returns a refusal's status and code, as in "409 name_taken".
+pub fn refusal(reply: Reply) -> Text { "{reply.status()} {reply.text_at("error")}" }
+
+pub fn tank_json(name: Str, stock: Str = "100", tolerance: Str = "2") -> Text {
+  """
+    \{"name":"{name}","chemical":"Alum","opening_stock":{stock},"tolerance":{tolerance}}
+    """
+}
+
+pub fn add_tank(name: Str, stock: Str = "100", tolerance: Str = "2") {
+  expect person("sam").post("/tanks", tank_json(name, stock, tolerance)).status() == 201
+}

@@ -1,0 +1,42 @@
+import server/scenarios { anonymous, kill, start }
+import ./plant { add_tank, person, refusal, tank_json, with_server }
+
+with scenarios
+
+test "only a supervisor sets up a tank" {
+  with_server(() => {
+    body = tank_json("alum", "1200.5")
+    expect anonymous().post("/tanks", body).status() == 401
+    expect person("stranger").post("/tanks", body).status() == 401
+    expect person("ann").post("/tanks", body).status() == 403
+
+    added = person("sam").post("/tanks", body)
+    expect added.status() == 201
+    expect added.json_at("opening_stock") == "1200.500" and added.text_at("configured.by") == "sam"
+  })
+}
+
+test "a tank survives a crash, and its name can't be used again" {
+  with_server(() => {
+    add_tank("alum")
+    kill()
+    start([])
+    expect refusal(person("sam").post("/tanks", tank_json("alum"))) == "409 name_taken"
+  })
+}
+
+test "a tank's name and volumes are checked" {
+  with_server(() => {
+    sam = person("sam")
+    for name in ["", "Alum", "a/b", "a".repeat(41)] {
+      expect sam.post("/tanks", tank_json(name)).status() == 400
+    }
+
+    for volume in ["-0.001", "0.0001", "1000000000.001", "1e30", "null"] {
+      expect sam.post("/tanks", tank_json("alum", stock: volume)).status() == 400
+      expect sam.post("/tanks", tank_json("alum", tolerance: volume)).status() == 400
+    }
+
+    add_tank("a".repeat(40), stock: "1000000000", tolerance: "0")
+  })
+}
