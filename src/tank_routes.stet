@@ -2,12 +2,29 @@
 import error
 import format
 import json { Json }
-import server/http { Created, Request, Response, Staff, Reply }
+import server/http { Created, Request, Response, SignedIn, Staff, Reply }
 import server/verbs { Verbs }
 import ./records { Chemical, Stamp, Tank, TankName, Volume }
 import ./state { database }
 
-pub fn add_routes(edit router: http.Router<Text>) { router.write("POST /tanks", add) }
+const max_tanks = 200
+
+pub fn add_routes(edit router: http.Router<Text>) {
+  router.read("GET /tanks", list)
+  router.write("POST /tanks", add)
+  router.write("PATCH /tanks/:name", change)
+}
+
+data TankView is Json { name: Text, tank: format.Flat<Tank> }
+data TankList is Json { tanks: List<TankView> }
+
+fn view(name: Str, tank: Tank) -> TankView { TankView { name, tank: format.Flat(tank) } }
+
+fn list(_: SignedIn<Text>, request: Request) -> TankList {
+  database.read(request, state => {
+    TankList { tanks: state.tanks.all().map(row => view(row.key(), row.value())) }
+  })
+}
 
 data NewTank is Json {
   name: TankName,
@@ -16,11 +33,16 @@ data NewTank is Json {
   tolerance: Volume,
 }
 
-data TankView is Json { name: Text, tank: format.Flat<Tank> }
-
 fn add(caller: Staff<Text>, request: Request, new: NewTank) -> Response {
   database.write(request, caller, (state, tx) => {
-    if state.tanks.has(new.name) { fail error.conflict(code: "name_taken") }
+    if state.tanks.has(new.name) {
+      fail error.conflict("There's already a tank with that name.", code: "name_taken")
+    }
+
+    if state.tanks.size() >= max_tanks {
+      fail error.conflict("A plant has at most {max_tanks} tanks.", code: "too_many_tanks")
+    }
+
     tank = Tank {
       chemical: new.chemical,
       opening_stock: new.opening_stock,
@@ -29,6 +51,18 @@ fn add(caller: Staff<Text>, request: Request, new: NewTank) -> Response {
     }
 
     state.tanks.insert(new.name, tank)
-    Created(TankView { name: new.name, tank: format.Flat(tank) }).respond()
+    Created(view(new.name, tank)).respond()
+  })
+}
+
+data TankChange is Json { tolerance: Volume }
+
+fn change(caller: Staff<Text>, request: Request, name: Str, wanted: TankChange) -> Response {
+  database.write(request, caller, (state, tx) => {
+    var tank = error.found(state.tanks.get(name))
+    tank.tolerance = wanted.tolerance
+    tank.configured = Stamp { by: tx.user_id, at: tx.now }
+    state.tanks.put(name, tank)
+    http.json_of(200, view(name, tank))
   })
 }

@@ -40,3 +40,31 @@ test "a tank's name and volumes are checked" {
     add_tank("a".repeat(40), stock: "1000000000", tolerance: "0")
   })
 }
+
+test "anyone who's signed in can list the tanks" {
+  with_server(() => {
+    for name in ["hypo", "alum"] { add_tank(name) }
+    expect anonymous().get("/tanks").status() == 401
+    listed = person("ann").get("/tanks")
+    expect listed.int_at("tanks.size") == 2 and listed.text_at("tanks.0.name") == "alum"
+  })
+}
+
+test "only a supervisor changes a tolerance" {
+  with_server(() => {
+    add_tank("alum")
+    expect person("ann").patch("/tanks/alum", `{"tolerance":50}`).status() == 403
+    expect person("sam").patch("/tanks/lime", `{"tolerance":50}`).status() == 404
+    expect person("sam").patch("/tanks/alum", `{"tolerance":0.5}`).status() == 200
+    listed = person("ann").get("/tanks")
+    expect listed.json_at("tanks.0.tolerance") == "0.500"
+    expect listed.json_at("tanks.0.opening_stock") == "100.000"
+  })
+}
+
+test "a plant has at most 200 tanks" {
+  with_server(() => {
+    for i in 0..200 { add_tank("tank-{i}") }
+    expect refusal(person("sam").post("/tanks", tank_json("alum"))) == "409 too_many_tanks"
+  })
+}
