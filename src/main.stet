@@ -8,10 +8,14 @@ import server/config
 import server/http
 import server/saved_state
 import ./people
+import ./shift_routes
 import ./state { database }
 import ./tank_routes
 
-fn add_routes(edit router: http.Router<Text>) { tank_routes.add_routes(edit router) }
+fn add_routes(edit router: http.Router<Text>) {
+  tank_routes.add_routes(edit router)
+  shift_routes.add_routes(edit router)
+}
 
 pub fn main() {
   system.private_file_modes()  // so that this machine's other users can't read what it saves

@@ -22,3 +22,6 @@ pub data Tank is Json {
   tolerance: Volume,      // the largest discrepancy allowed, in either direction
   configured: Stamp,      // the latest change by a supervisor
 }
+
+// `operator` is in charge of the shift, and is the one who hands it over.
+pub data Shift { operator: Text, started_at: Moment }

@@ -2,18 +2,28 @@
 import server/saved_state { Tx }
 import server/store
 import ./people { supervisor_role }
-import ./records { Tank }
+import ./records { Shift, Tank }
 
-pub type State { pub tanks: store.Table<Text, Tank> = store.Table() }  // by name
+pub type State {
+  pub tanks: store.Table<Text, Tank> = store.Table(),   // by name
+  pub shifts: store.Table<Int, Shift> = store.Table(),  // by number, from 1
+  pub readonly current_shift: Int = 0,                  // 0 until the first has started
+}
+
 pub State is store.Tables
 
 pub const database = saved_state.Database<State>.new()
+
+pub fn State.start_next_shift(edit self, operator: Str, now: Moment) {
+  @current_shift += 1
+  @shifts.insert(@current_shift, Shift { operator, started_at: now })
+}
 
 pub State is saved_state.Stored {
   // This runs after every change, whichever route made it. If a rule is broken, nothing is saved.
   fn rules(before: State, after: State, edit tx: Tx) {
     // A new table won't compile until it's listed here.
-    State { tanks } = after
+    State { tanks, shifts: _, current_shift: _ } = after
 
     by_supervisor = tanks.all_changes(before.tanks, (_, _, _) => tx.role >= supervisor_role)
     kept_by_supervisor = tx.keeps_rule("only a supervisor sets up a tank", by_supervisor)
