@@ -7,6 +7,7 @@ import system
 import server/config
 import server/http
 import server/saved_state
+import ./entry_routes
 import ./people
 import ./shift_routes
 import ./state { database }
@@ -15,6 +16,7 @@ import ./tank_routes
 fn add_routes(edit router: http.Router<Text>) {
   tank_routes.add_routes(edit router)
   shift_routes.add_routes(edit router)
+  entry_routes.add_routes(edit router)
 }
 
 pub fn main() {

@@ -26,3 +26,26 @@ pub fn tank_json(name: Str, stock: Str = "100", tolerance: Str = "2") -> Text {
 pub fn add_tank(name: Str, stock: Str = "100", tolerance: Str = "2") {
   expect person("sam").post("/tanks", tank_json(name, stock, tolerance)).status() == 201
 }
+
+// Runs a scene in which Ann has started shift 1, and the tank "alum" has 100 litres and a tolerance
+// of 2.
+pub fn with_first_shift(scene: fn()) {
+  with_server(() => {
+    add_tank("alum")
+    expect person("ann").post("/shifts", "").status() == 201
+    scene()
+  })
+}
+
+pub fn entry_json(kind: Str, litres: Str, tank: Str = "alum") -> Text {
+  """
+    \{"kind":"{kind}","tank":"{tank}","litres":{litres}}
+    """
+}
+
+// Has Ann make an entry in the current shift.
+pub fn record(kind: Str, litres: Str, tank: Str = "alum") {
+  ann = person("ann")
+  shift = ann.get("/shifts/current").int_at("number")
+  expect ann.post("/shifts/{shift}/entries", entry_json(kind, litres, tank)).status() == 201
+}

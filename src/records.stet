@@ -25,3 +25,8 @@ pub data Tank is Json {
 
 // `operator` is in charge of the shift, and is the one who hands it over.
 pub data Shift { operator: Text, started_at: Moment }
+
+pub type Kind = delivery | dose | dip
+pub type Note = Text where it.size <= 500, "must be at most 500 bytes"
+
+pub data Entry is Json { kind: Kind, tank: Text, litres: Volume, note: Note, recorded: Stamp }

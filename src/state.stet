@@ -2,12 +2,13 @@
 import server/saved_state { Tx }
 import server/store
 import ./people { supervisor_role }
-import ./records { Shift, Tank }
+import ./records { Entry, Shift, Tank }
 
 pub type State {
-  pub tanks: store.Table<Text, Tank> = store.Table(),   // by name
-  pub shifts: store.Table<Int, Shift> = store.Table(),  // by number, from 1
-  pub readonly current_shift: Int = 0,                  // 0 until the first has started
+  pub tanks: store.Table<Text, Tank> = store.Table(),           // by name
+  pub shifts: store.Table<Int, Shift> = store.Table(),          // by number, from 1
+  pub entries: store.Table<(Int, Int), Entry> = store.Table(),  // by shift, and number within it
+  pub readonly current_shift: Int = 0,                          // 0 until the first has started
 }
 
 pub State is store.Tables
@@ -23,7 +24,7 @@ pub State is saved_state.Stored {
   // This runs after every change, whichever route made it. If a rule is broken, nothing is saved.
   fn rules(before: State, after: State, edit tx: Tx) {
     // A new table won't compile until it's listed here.
-    State { tanks, shifts: _, current_shift: _ } = after
+    State { tanks, shifts: _, entries: _, current_shift: _ } = after
 
     by_supervisor = tanks.all_changes(before.tanks, (_, _, _) => tx.role >= supervisor_role)
     kept_by_supervisor = tx.keeps_rule("only a supervisor sets up a tank", by_supervisor)

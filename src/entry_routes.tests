@@ -1,0 +1,59 @@
+import tasks
+import server/scenarios { anonymous }
+import ./plant { entry_json, person, record, refusal, with_first_shift }
+
+with scenarios
+
+test "entries are listed in order, a page at a time, with who made them" {
+  with_first_shift(() => {
+    body = `{"kind":"delivery","tank":"alum","litres":50.25,"note":"Docket 881"}`
+    expect person("bo").post("/shifts/1/entries", body).int_at("number") == 1
+    record("dose", "10")
+    record("dip", "0")
+
+    first = person("cy").get("/shifts/1/entries?limit=2")
+    expect first.int_at("entries.size") == 2
+    expect first.json_at("entries.0.litres") == "50.250"
+    expect first.text_at("entries.0.note") == "Docket 881"
+    expect first.text_at("entries.0.recorded.by") == "bo"
+    expect first.text_at("entries.1.kind") == "dose"
+
+    second = person("cy").get("/shifts/1/entries?from={first.text_at("next")}")
+    expect second.int_at("entries.0.number") == 3 and second.json_at("next") == "null"
+  })
+}
+
+test "an entry needs a sign-in, a shift, a tank, a kind and a volume" {
+  with_first_shift(() => {
+    ann = person("ann")
+    path = "/shifts/1/entries"
+    expect anonymous().post(path, entry_json("dose", "1")).status() == 401
+    expect ann.post("/shifts/2/entries", entry_json("dose", "1")).status() == 404
+    expect ann.get("/shifts/2/entries").status() == 404
+    expect refusal(ann.post(path, entry_json("dose", "1", "lime"))) == "422 unknown_tank"
+    expect ann.post(path, entry_json("spill", "1")).status() == 400
+    expect ann.post(path, entry_json("dose", "-1")).status() == 400
+    expect ann.get(path).int_at("entries.size") == 0
+  })
+}
+
+fn send_dose(i: Int) -> scenarios.Reply {
+  client = person(["ann", "bo", "cy"][i]).with_header("idempotency-key", "key-{i}")
+  client.post("/shifts/1/entries", entry_json("dose", "{i + 1}"))
+}
+
+test "whatever fails, a confirmed dose is kept and a retry doesn't record it twice" {
+  with_first_shift(() => {
+    replies = simulate(() => tasks.map_index(3, i => send_dose(i)))
+    saved = person("ann").get("/shifts/1/entries")
+    for i, reply in replies {
+      if reply.end is :status(201) {
+        expect saved.json_at("entries.{reply.int_at("number") - 1}.litres") == "{i + 1}.000"
+      }
+    }
+
+    retries = tasks.map_index(3, i => send_dose(i))
+    expect retries.map(reply => reply.int_at("number")).sorted() == [1, 2, 3]
+    expect person("ann").get("/shifts/1/entries").int_at("entries.size") == 3
+  })
+}
