@@ -4,19 +4,27 @@ import error
 import format
 import json { Json }
 import server/http { Created, Reply, Request, Response, SignedIn }
+import server/saved_state { Tx }
 import server/verbs { Verbs }
 import ./paging { WantedPage }
-import ./records { Entry, Kind, Note, Stamp, TankName, Volume }
-import ./state { database }
+import ./people { supervisor_role }
+import ./records { Correction, Entry, Kind, Note, Reason, Stamp, TankName, Voiding, Volume }
+import ./state { database, State }
+
+const max_corrections = 10  // An entry that has this many can still be voided, and made again.
 
 pub fn add_routes(edit router: http.Router<Text>) {
   router.read("GET /shifts/:shift/entries", list)
   router.write("POST /shifts/:shift/entries", add)
+  router.write("POST /shifts/:shift/entries/:number/correct", correct)
+  router.write("POST /shifts/:shift/entries/:number/void", void)
 }
 
-data EntryView is Json { number: Int, entry: format.Flat<Entry> }
+data EntryView is Json { number: Int, litres: Volume, entry: format.Flat<Entry> }
 
-fn view(number: Int, entry: Entry) -> EntryView { EntryView { number, entry: format.Flat(entry) } }
+fn view(number: Int, entry: Entry) -> EntryView {
+  EntryView { number, litres: entry.litres(), entry: format.Flat(entry) }
+}
 
 data EntryList { entries: List<EntryView>, next: Text? }
 EntryList is Json { writes_null = true }
@@ -42,8 +50,72 @@ fn add(caller: SignedIn<Text>, request: Request, shift: Int, new: NewEntry) -> R
 
     number = state.entries.count_under(shift) + 1
     recorded = Stamp { by: tx.user_id, at: tx.now }
-    entry = Entry { kind: new.kind, tank: new.tank, litres: new.litres, note: new.note, recorded }
+    entry = Entry {
+      kind: new.kind,
+      tank: new.tank,
+      original_litres: new.litres,
+      note: new.note,
+      recorded,
+    }
+
     state.entries.insert((shift, number), entry)
     Created(view(number, entry)).respond()
+  })
+}
+
+// Returns an entry, or fails if the caller can't correct or void it.
+fn entry_to_amend(state: State, tx: Tx, shift: Int, number: Int) -> Entry {
+  operator = error.found(state.shifts.get(shift)).operator
+  entry = error.found(state.entries.get((shift, number)))
+  if tx.user_id != entry.recorded.by and tx.user_id != operator and tx.role < supervisor_role {
+    fail error.forbidden(
+      "Only its author, the shift's operator or a supervisor can amend an entry.",
+      code: "not_your_entry",
+    )
+  }
+
+  if entry.voided is not none {
+    fail error.conflict("That entry is void.", code: "entry_void")
+  }
+
+  entry
+}
+
+data NewCorrection is Json { litres: Volume, reason: Reason }
+
+fn correct(
+  caller: SignedIn<Text>,
+  request: Request,
+  shift: Int,
+  number: Int,
+  new: NewCorrection,
+) -> Response {
+  database.write(request, caller, (state, tx) => {
+    var entry = entry_to_amend(state, tx, shift, number)
+    if entry.corrections.size >= max_corrections {
+      fail error.conflict("Void this entry, and make a new one.", code: "too_many_corrections")
+    }
+
+    recorded = Stamp { by: tx.user_id, at: tx.now }
+    entry.corrections.push(Correction { litres: new.litres, reason: new.reason, recorded })
+    state.entries.put((shift, number), entry)
+    http.json_of(200, view(number, entry))
+  })
+}
+
+data NewVoiding is Json { reason: Reason }
+
+fn void(
+  caller: SignedIn<Text>,
+  request: Request,
+  shift: Int,
+  number: Int,
+  new: NewVoiding,
+) -> Response {
+  database.write(request, caller, (state, tx) => {
+    var entry = entry_to_amend(state, tx, shift, number)
+    entry.voided = Voiding { reason: new.reason, recorded: Stamp { by: tx.user_id, at: tx.now } }
+    state.entries.put((shift, number), entry)
+    http.json_of(200, view(number, entry))
   })
 }

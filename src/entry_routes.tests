@@ -1,6 +1,8 @@
 import tasks
 import server/scenarios { anonymous }
-import ./plant { entry_json, person, record, refusal, with_first_shift }
+import ./plant {
+  correction_json, entry_json, person, record, refusal, voiding_json, with_first_shift,
+}
 
 with scenarios
 
@@ -55,5 +57,49 @@ test "whatever fails, a confirmed dose is kept and a retry doesn't record it twi
     retries = tasks.map_index(3, i => send_dose(i))
     expect retries.map(reply => reply.int_at("number")).sorted() == [1, 2, 3]
     expect person("ann").get("/shifts/1/entries").int_at("entries.size") == 3
+  })
+}
+
+test "a corrected or voided entry still shows what was first written" {
+  with_first_shift(() => {
+    ann = person("ann")
+    record("dose", "21")
+    expect ann.post("/shifts/1/entries/1/correct", `{"litres":12,"reason":" "}`).status() == 400
+    expect ann.post("/shifts/1/entries/2/correct", correction_json).status() == 404
+    expect ann.post("/shifts/1/entries/1/correct", correction_json).json_at("litres") == "12.000"
+    expect person("sam").post("/shifts/1/entries/1/void", voiding_json).status() == 200
+    expect refusal(ann.post("/shifts/1/entries/1/void", voiding_json)) == "409 entry_void"
+    expect refusal(ann.post("/shifts/1/entries/1/correct", correction_json)) == "409 entry_void"
+
+    listed = ann.get("/shifts/1/entries")
+    expect listed.json_at("entries.0.original_litres") == "21.000"
+    expect listed.text_at("entries.0.corrections.0.reason") == "Misread the meter"
+    expect listed.text_at("entries.0.voided.recorded.by") == "sam"
+  })
+}
+
+test "only its author, the shift's operator or a supervisor amends an entry" {
+  with_first_shift(() => {
+    expect person("bo").post("/shifts/1/entries", entry_json("dose", "1")).status() == 201
+    cy = person("cy")
+    expect refusal(cy.post("/shifts/1/entries/1/correct", correction_json)) == "403 not_your_entry"
+    expect refusal(cy.post("/shifts/1/entries/1/void", voiding_json)) == "403 not_your_entry"
+    for name in ["bo", "ann", "sam"] {
+      expect person(name).post("/shifts/1/entries/1/correct", correction_json).status() == 200
+    }
+  })
+}
+
+test "an entry takes ten corrections, and can then still be voided" {
+  with_first_shift(() => {
+    ann = person("ann")
+    path = "/shifts/1/entries/1"
+    record("dose", "21")
+    for _ in 0..10 {
+      expect ann.post("{path}/correct", correction_json).status() == 200
+    }
+
+    expect refusal(ann.post("{path}/correct", correction_json)) == "409 too_many_corrections"
+    expect ann.post("{path}/void", voiding_json).status() == 200
   })
 }

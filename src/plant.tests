@@ -49,3 +49,6 @@ pub fn record(kind: Str, litres: Str, tank: Str = "alum") {
   shift = ann.get("/shifts/current").int_at("number")
   expect ann.post("/shifts/{shift}/entries", entry_json(kind, litres, tank)).status() == 201
 }
+
+pub const correction_json = `{"litres":12,"reason":"Misread the meter"}`
+pub const voiding_json = `{"reason":"Entered twice"}`

@@ -28,5 +28,30 @@ pub data Shift { operator: Text, started_at: Moment }
 
 pub type Kind = delivery | dose | dip
 pub type Note = Text where it.size <= 500, "must be at most 500 bytes"
+pub type Reason = Text where not it.is_blank() and it.size <= 500, "must be 1 to 500 bytes of text"
 
-pub data Entry is Json { kind: Kind, tank: Text, litres: Volume, note: Note, recorded: Stamp }
+pub data Correction is Json { litres: Volume, reason: Reason, recorded: Stamp }
+pub data Voiding is Json { reason: Reason, recorded: Stamp }
+
+// A mistake is put right by adding to its entry, which keeps its place among the others. So
+// correcting a dose doesn't put it after the closing dip.
+pub data Entry is Json {
+  kind: Kind,
+  tank: Text,
+  original_litres: Volume,
+  note: Note,
+  recorded: Stamp,
+  corrections: List<Correction> = [],  // oldest first
+  voided: Voiding? = none,             // A voided entry counts for nothing.
+}
+
+// Returns the entry's volume, as last corrected.
+pub fn Entry.litres(self) -> Volume {
+  claim if @corrections.is_empty() {
+    result == @original_litres
+  } else {
+    result == @corrections[@corrections.size - 1].litres
+  }
+
+  @corrections.last()?.litres else @original_litres
+}

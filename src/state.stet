@@ -24,10 +24,28 @@ pub State is saved_state.Stored {
   // This runs after every change, whichever route made it. If a rule is broken, nothing is saved.
   fn rules(before: State, after: State, edit tx: Tx) {
     // A new table won't compile until it's listed here.
-    State { tanks, shifts: _, entries: _, current_shift: _ } = after
+    State { tanks, shifts: _, entries, current_shift: _ } = after
 
     by_supervisor = tanks.all_changes(before.tanks, (_, _, _) => tx.role >= supervisor_role)
     kept_by_supervisor = tx.keeps_rule("only a supervisor sets up a tank", by_supervisor)
     proved require kept_by_supervisor
+
+    nothing_hidden = entries.all_changes(before.entries, (_, old_entry, new_entry) => {
+      was = old_entry else return true
+      new_entry is some(entry) and only_adds_to(was, entry)
+    })
+
+    kept_nothing_hidden = tx.keeps_rule("an entry is only ever added to", nothing_hidden)
+    proved require kept_nothing_hidden
   }
+}
+
+// Returns whether `entry` still has all that `was` had.
+fn only_adds_to(was: Entry, entry: Entry) -> Bool {
+  was.voided is none
+    and Entry {
+      ..entry,
+      corrections: entry.corrections.first_items(was.corrections.size),
+      voided: none,
+    } == was
 }

@@ -1,7 +1,7 @@
 // These tests break each rule in `State.rules` on purpose. The routes never do, so nothing else
 // would notice if a rule were weakened or removed.
 import ./people { operator_role }
-import ./records { Stamp }
+import ./records { Correction, Kind, Stamp, Voiding, Volume }
 
 // Returns the name of the rule that this edit breaks when `who` makes it, or none if it's allowed.
 fn broken_rule(before: State, who: Str, make_edit: fn(edit State)) -> Text? {
@@ -31,4 +31,40 @@ test "only a supervisor sets up a tank" (is_supervisor: Bool) {
   rule: Text? = if is_supervisor { none } else { "only a supervisor sets up a tank" }
   expect broken_rule(with_tank(), who, state => state.tanks.insert("hypo", new_tank())) == rule
   expect broken_rule(with_tank(), who, state => state.edit_tank(tank => tank.tolerance = 9)) == rule
+}
+
+fn State.record(edit self, kind: Kind, litres: Volume, shift: Int = 1) {
+  entry = Entry { kind, tank: "alum", original_litres: litres, note: "", recorded: stamp("ann") }
+  @entries.insert((shift, @entries.count_under(shift) + 1), entry)
+}
+
+fn State.edit_dose(edit self, make_edit: fn(edit Entry)) {
+  expect @entries.update((1, 1), make_edit)
+}
+
+// Returns a State in which Ann has dosed 10 litres in shift 1.
+fn with_dose() -> State {
+  var state = with_tank()
+  state.start_next_shift("ann", Moment.epoch())
+  state.record(:dose, 10)
+  state
+}
+
+test "an entry is only ever added to" {
+  rule = "an entry is only ever added to"
+  correction = Correction { litres: 9, reason: "Misread", recorded: stamp("ann") }
+  voiding = Voiding { reason: "Twice", recorded: stamp("ann") }
+  var before = with_dose()
+  before.edit_dose(dose => dose.corrections.push(correction))
+
+  expect broken_rule(before, "ann", s => s.edit_dose(dose => dose.corrections.push(correction)))
+    is none
+  expect broken_rule(before, "ann", s => s.edit_dose(dose => dose.voided = voiding)) is none
+  expect broken_rule(before, "ann", s => s.entries.remove((1, 1))) == rule
+  expect broken_rule(before, "ann", s => s.edit_dose(dose => dose.original_litres = 9)) == rule
+  expect broken_rule(before, "ann", s => s.edit_dose(dose => dose.recorded.by = "bo")) == rule
+  expect broken_rule(before, "ann", s => s.edit_dose(dose => dose.corrections.clear())) == rule
+
+  before.edit_dose(dose => dose.voided = voiding)
+  expect broken_rule(before, "ann", s => s.edit_dose(dose => dose.voided = none)) == rule
 }
