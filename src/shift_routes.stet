@@ -1,11 +1,13 @@
 // The routes for starting the first shift, and for reviewing shifts.
 import error
+import format
 import json { Json }
 import server/http { Created, Reply, Request, Response, SignedIn }
 import server/verbs { Verbs }
 import ./paging { WantedPage }
-import ./records { Shift }
+import ./records { Litres, Shift, Tank, Volume }
 import ./state { database, State }
+import ./stock { Balance, Verdict }
 
 pub fn add_routes(edit router: http.Router<Text>) {
   router.read("GET /shifts", list)
@@ -32,15 +34,45 @@ fn list(_: SignedIn<Text>, request: Request, wanted: WantedPage) -> ShiftList {
   })
 }
 
-fn view(state: State, number: Int) -> Summary {
-  summary(number, error.found(state.shifts.get(number)))
+data BalanceView {
+  name: Text,
+  tank: format.Flat<Tank>,
+  delivered: Litres,
+  dosed: Litres,
+  expected_stock: Litres,
+  closing_dip: Volume?,
+  discrepancy: Litres?,
+  verdict: Verdict,
 }
 
-fn show_current(_: SignedIn<Text>, request: Request) -> Summary {
+BalanceView is Json { writes_null = true }
+
+fn balance_view(balance: Balance) -> BalanceView {
+  BalanceView {
+    name: balance.name,
+    tank: format.Flat(balance.tank),
+    delivered: balance.delivered,
+    dosed: balance.dosed,
+    expected_stock: balance.expected_stock(),
+    closing_dip: balance.closing_dip,
+    discrepancy: balance.discrepancy(),
+    verdict: balance.verdict(),
+  }
+}
+
+data ShiftView is Json { summary: format.Flat<Summary>, tanks: List<BalanceView> }
+
+fn view(state: State, number: Int) -> ShiftView {
+  shift = error.found(state.shifts.get(number))
+  balances = state.current_balances()
+  ShiftView { summary: format.Flat(summary(number, shift)), tanks: balances.map(balance_view) }
+}
+
+fn show_current(_: SignedIn<Text>, request: Request) -> ShiftView {
   database.read(request, state => view(state, state.current_shift))
 }
 
-fn show(_: SignedIn<Text>, request: Request, shift: Int) -> Summary {
+fn show(_: SignedIn<Text>, request: Request, shift: Int) -> ShiftView {
   database.read(request, state => view(state, shift))
 }
 

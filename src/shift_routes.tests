@@ -1,6 +1,6 @@
 import tasks
 import server/scenarios { anonymous }
-import ./plant { person, refusal, with_server }
+import ./plant { add_tank, person, record, refusal, with_first_shift, with_server }
 
 with scenarios
 
@@ -32,5 +32,24 @@ test "when two operators start the first shift at once, only one does" {
 
     expect statuses.sorted() == [201, 409]
     expect person("cy").get("/shifts").int_at("shifts.size") == 1
+  })
+}
+
+test "a shift shows each tank's figures" {
+  with_first_shift(() => {
+    add_tank("hypo")
+    record("delivery", "50")
+    record("dose", "30.5")
+    record("dip", "117")
+    shift = person("bo").get("/shifts/current")
+    expect shift.json_at("tanks.0.opening_stock") == "100.000"
+    expect shift.json_at("tanks.0.delivered") == "50.000"
+    expect shift.json_at("tanks.0.dosed") == "30.500"
+    expect shift.json_at("tanks.0.expected_stock") == "119.500"
+    expect shift.json_at("tanks.0.closing_dip") == "117.000"
+    expect shift.json_at("tanks.0.discrepancy") == "-2.500"
+    expect shift.text_at("tanks.0.verdict") == "out_of_tolerance"
+    expect shift.json_at("tanks.1.closing_dip") == "null"
+    expect shift.text_at("tanks.1.verdict") == "no_closing_dip"
   })
 }

@@ -3,6 +3,7 @@ import server/saved_state { Tx }
 import server/store
 import ./people { supervisor_role }
 import ./records { Entry, Shift, Tank }
+import ./stock { Balance }
 
 pub type State {
   pub tanks: store.Table<Text, Tank> = store.Table(),           // by name
@@ -18,6 +19,12 @@ pub const database = saved_state.Database<State>.new()
 pub fn State.start_next_shift(edit self, operator: Str, now: Moment) {
   @current_shift += 1
   @shifts.insert(@current_shift, Shift { operator, started_at: now })
+}
+
+// Returns each tank's figures for the current shift.
+pub fn State.current_balances(self) -> List<Balance> {
+  entries = @entries.all().under(@current_shift).values()
+  @tanks.all().to_list().map(((name, tank)) => stock.balance(name, tank, entries))
 }
 
 pub State is saved_state.Stored {
