@@ -43,7 +43,7 @@ data NewEntry is Json { kind: Kind, tank: TankName, litres: Volume, note: Note =
 
 fn add(caller: SignedIn<Text>, request: Request, shift: Int, new: NewEntry) -> Response {
   database.write(request, caller, (state, tx) => {
-    if not state.shifts.has(shift) { fail error.not_found() }
+    _ = state.open_shift(shift)
     if not state.tanks.has(new.tank) {
       fail error.new(422, "There's no tank with that name.", code: "unknown_tank")
     }
@@ -65,7 +65,7 @@ fn add(caller: SignedIn<Text>, request: Request, shift: Int, new: NewEntry) -> R
 
 // Returns an entry, or fails if the caller can't correct or void it.
 fn entry_to_amend(state: State, tx: Tx, shift: Int, number: Int) -> Entry {
-  operator = error.found(state.shifts.get(shift)).operator
+  operator = state.open_shift(shift).operator
   entry = error.found(state.entries.get((shift, number)))
   if tx.user_id != entry.recorded.by and tx.user_id != operator and tx.role < supervisor_role {
     fail error.forbidden(

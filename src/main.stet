@@ -8,6 +8,7 @@ import server/config
 import server/http
 import server/saved_state
 import ./entry_routes
+import ./handover_routes
 import ./people
 import ./shift_routes
 import ./state { database }
@@ -17,6 +18,7 @@ fn add_routes(edit router: http.Router<Text>) {
   tank_routes.add_routes(edit router)
   shift_routes.add_routes(edit router)
   entry_routes.add_routes(edit router)
+  handover_routes.add_routes(edit router)
 }
 
 pub fn main() {
@@ -28,13 +30,13 @@ pub fn main() {
 
   // Check the settings first, since opening the data may upgrade it, and that can't be undone.
   http_config.validate(host)
-  with saved_state.Store = database.open() {
+  with saved_state.Store = database.open(), settings.Given = settings.give(roster) {
     cores.each(config.core_count(port), _ => {
       http.serve(
         host,
         port,
         http_config,
-        request => roster.sign_in(request),
+        people.sign_in,
         http.coded_errors,
         add_routes,
         store: database.upkeep(),

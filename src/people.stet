@@ -1,4 +1,5 @@
 // Who works at the plant, and how they sign in.
+import settings
 import server/auth
 import server/config
 import server/http
@@ -20,8 +21,11 @@ pub fn read_roster() -> Roster {
   Roster { tokens, supervisors }
 }
 
-pub fn Roster.sign_in(self, request: http.SignInRequest) -> auth.SignIn<Text> {
-  proof = auth.verify_token(request.bearer(), @tokens) else return :unknown
-  role = if @supervisors.has(proof.id) { supervisor_role } else { operator_role }
+pub fn sign_in(request: http.SignInRequest) -> auth.SignIn<Text> {
+  roster = settings.Given<Roster>.get()
+  proof = auth.verify_token(request.bearer(), roster.tokens) else return :unknown
+  role = if roster.supervisors.has(proof.id) { supervisor_role } else { operator_role }
   auth.by_proof(proof, role)
 }
+
+pub fn is_on_roster(name: Str) -> Bool { settings.Given<Roster>.get().tokens.has(name) }

@@ -1,5 +1,6 @@
 // Helpers for the tests that run the real server, on a simulated network, disk and clock. Sam is a
 // supervisor, and Ann, Bo and Cy are operators.
+import json
 import server/scenarios { Reply, TestClient, as_user }
 import ./main
 
@@ -52,3 +53,11 @@ pub fn record(kind: Str, litres: Str, tank: Str = "alum") {
 
 pub const correction_json = `{"litres":12,"reason":"Misread the meter"}`
 pub const voiding_json = `{"reason":"Entered twice"}`
+
+pub fn offer(by: Str, to: Str, shift: Int = 1) -> Reply {
+  person(by).post("/shifts/{shift}/handovers", json.object().put("to", to).finish())
+}
+
+pub fn withdraw(by: Str, shift: Int = 1, number: Int = 1) -> Reply {
+  person(by).post("/shifts/{shift}/handovers/{number}/withdraw", "")
+}

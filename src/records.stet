@@ -23,9 +23,6 @@ pub data Tank is Json {
   configured: Stamp,      // the latest change by a supervisor
 }
 
-// `operator` is in charge of the shift, and is the one who hands it over.
-pub data Shift { operator: Text, started_at: Moment }
-
 pub type Kind = delivery | dose | dip
 pub type Note = Text where it.size <= 500, "must be at most 500 bytes"
 pub type Reason = Text where not it.is_blank() and it.size <= 500, "must be 1 to 500 bytes of text"

@@ -5,7 +5,8 @@ import json { Json }
 import server/http { Created, Reply, Request, Response, SignedIn }
 import server/verbs { Verbs }
 import ./paging { WantedPage }
-import ./records { Litres, Shift, Tank, Volume }
+import ./records { Litres, Tank, Volume }
+import ./shifts { Offer, Shift }
 import ./state { database, State }
 import ./stock { Balance, Verdict }
 
@@ -16,10 +17,29 @@ pub fn add_routes(edit router: http.Router<Text>) {
   router.write("POST /shifts", start_first)
 }
 
-data Summary is Json { number: Int, operator: Text, started_at: Moment }
+type Status = open | offered
+
+data Summary is Json {
+  number: Int,
+  operator: Text,
+  started_at: Moment,
+  status: Status,
+  handover: Offer?,
+}
 
 fn summary(number: Int, shift: Shift) -> Summary {
-  Summary { number, operator: shift.operator, started_at: shift.started_at }
+  base = Summary {
+    number,
+    operator: shift.operator,
+    started_at: shift.started_at,
+    status: :open,
+    handover: none,
+  }
+
+  match shift.stage {
+    :open => base
+    :offered(offer) => Summary { ..base, status: :offered, handover: offer }
+  }
 }
 
 data ShiftList { shifts: List<Summary>, next: Text? }

@@ -1,8 +1,10 @@
 // The stored data, and the rules that every change to it has to follow.
+import error
 import server/saved_state { Tx }
 import server/store
 import ./people { supervisor_role }
-import ./records { Entry, Shift, Tank }
+import ./records { Entry, Tank }
+import ./shifts { Shift }
 import ./stock { Balance }
 
 pub type State {
@@ -19,6 +21,15 @@ pub const database = saved_state.Database<State>.new()
 pub fn State.start_next_shift(edit self, operator: Str, now: Moment) {
   @current_shift += 1
   @shifts.insert(@current_shift, Shift { operator, started_at: now })
+}
+
+// Returns a shift whose entries may change, or fails.
+pub fn State.open_shift(self, number: Int) -> Shift {
+  shift = error.found(@shifts.get(number))
+  match shift.stage {
+    :open => shift
+    :offered(_) => fail error.conflict("Withdraw the handover first.", code: "handover_pending")
+  }
 }
 
 // Returns each tank's figures for the current shift.
@@ -44,6 +55,13 @@ pub State is saved_state.Stored {
 
     kept_nothing_hidden = tx.keeps_rule("an entry is only ever added to", nothing_hidden)
     proved require kept_nothing_hidden
+
+    only_while_open = entries.all_changes(before.entries, ((number, _), _, _) => {
+      before.shifts.get(number)?.stage == :open and after.shifts.get(number)?.stage == :open
+    })
+
+    kept_only_while_open = tx.keeps_rule("only an open shift's entries change", only_while_open)
+    proved require kept_only_while_open
   }
 }
 

@@ -2,6 +2,7 @@
 // would notice if a rule were weakened or removed.
 import ./people { operator_role }
 import ./records { Correction, Kind, Stamp, Voiding, Volume }
+import ./shifts { Offer }
 
 // Returns the name of the rule that this edit breaks when `who` makes it, or none if it's allowed.
 fn broken_rule(before: State, who: Str, make_edit: fn(edit State)) -> Text? {
@@ -67,4 +68,22 @@ test "an entry is only ever added to" {
 
   before.edit_dose(dose => dose.voided = voiding)
   expect broken_rule(before, "ann", s => s.edit_dose(dose => dose.voided = none)) == rule
+}
+
+fn State.edit_shift(edit self, make_edit: fn(edit Shift)) { expect @shifts.update(1, make_edit) }
+
+// Returns a State in which the tank has been dipped, and shift 1 is on offer.
+fn with_offer(dip: Volume = 91, by: Str = "ann", to: Str = "bo") -> State {
+  var state = with_dose()
+  state.record(:dip, dip)
+  offer = Offer { number: 1, to, note: "", offered: stamp(by) }
+  state.edit_shift(shift => shift.stage = :offered(offer))
+  state
+}
+
+test "only an open shift's entries change" {
+  rule = "only an open shift's entries change"
+  expect broken_rule(with_dose(), "ann", state => state.record(:dose, 1)) is none
+  expect broken_rule(with_dose(), "ann", state => state.record(:dose, 1, shift: 2)) == rule
+  expect broken_rule(with_offer(), "ann", state => state.record(:dose, 1)) == rule
 }

@@ -1,0 +1,33 @@
+// The routes for handing over a shift. handover.stet has the decisions.
+import error
+import json { Json }
+import server/http { Created, Reply, Request, Response, SignedIn }
+import server/verbs { Verbs }
+import ./handover
+import ./people
+import ./records { Note }
+import ./state { database }
+
+pub fn add_routes(edit router: http.Router<Text>) {
+  router.write("POST /shifts/:shift/handovers", offer)
+  router.write("POST /shifts/:shift/handovers/:number/withdraw", withdraw)
+}
+
+data NewOffer is Json { to: Text, note: Note = "" }
+
+fn offer(caller: SignedIn<Text>, request: Request, shift: Int, new: NewOffer) -> Response {
+  if not people.is_on_roster(new.to) {
+    fail error.new(422, "There's no operator with that name.", code: "unknown_operator")
+  }
+
+  database.write(request, caller, (state, tx) => {
+    Created(handover.offer(edit state, tx, shift, new.to, new.note)).respond()
+  })
+}
+
+fn withdraw(caller: SignedIn<Text>, request: Request, shift: Int, number: Int) -> Response {
+  database.write(request, caller, (state, tx) => {
+    handover.withdraw(edit state, tx, shift, number)
+    http.empty(204)
+  })
+}
