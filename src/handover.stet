@@ -1,10 +1,10 @@
-// Who may offer or withdraw a handover, and when.
+// Who may offer, withdraw or accept a handover, and when.
 import error
 import server/saved_state { Tx }
 import ./people { supervisor_role }
-import ./records { Note, Stamp }
-import ./shifts { Offer, Shift }
-import ./state { State }
+import ./records { Note, Stamp, Tank }
+import ./shifts { Acceptance, Offer, Shift }
+import ./state { shift_accepted, State }
 
 // A supervisor can stand in for an operator who has gone home ill, or the shift could never end.
 fn acts_for_shift(tx: Tx, shift: Shift) -> Bool {
@@ -39,17 +39,18 @@ pub fn offer(edit state: State, tx: Tx, number: Int, to: Str, note: Note) -> Off
   made
 }
 
-// Returns the shift's offer, or fails unless it has this number and is waiting for an answer.
-fn pending_offer(shift: Shift, offer_number: Int) -> Offer {
-  if shift.stage is :offered(pending) and pending.number == offer_number { return pending }
+// Returns a shift and its offer, or fails unless that offer is waiting for an answer.
+fn pending_offer(state: State, number: Int, offer_number: Int) -> (Shift, Offer) {
+  shift = error.found(state.shifts.get(number))
+  if number != state.current_shift { fail shift_accepted() }
+  if shift.stage is :offered(pending) and pending.number == offer_number { return (shift, pending) }
   if offer_number < 1 or offer_number > shift.offers_made { fail error.not_found() }
   fail error.conflict("That handover was withdrawn.", code: "handover_withdrawn")
 }
 
 // Opens the shift again. This is also how the incoming operator declines it.
 pub fn withdraw(edit state: State, tx: Tx, number: Int, offer_number: Int) {
-  var shift = error.found(state.shifts.get(number))
-  pending = pending_offer(shift, offer_number)
+  (shift, pending) = pending_offer(state, number, offer_number)
   if not acts_for_shift(tx, shift) and tx.user_id != pending.to {
     fail error.forbidden(
       "Only its two operators or a supervisor can withdraw a handover.",
@@ -57,6 +58,40 @@ pub fn withdraw(edit state: State, tx: Tx, number: Int, offer_number: Int) {
     )
   }
 
-  shift.stage = :open
-  state.shifts.put(number, shift)
+  state.shifts.put(number, Shift { ..shift, stage: :open })
+}
+
+// Ends the shift, and starts the next one with the caller in charge.
+pub fn accept(edit state: State, tx: Tx, number: Int, offer_number: Int) {
+  (shift, pending) = pending_offer(state, number, offer_number)
+  if tx.user_id == shift.operator or tx.user_id == pending.offered.by { fail own_handover() }
+  if tx.user_id != pending.to {
+    fail error.forbidden("That handover was offered to someone else.", code: "not_offered_to_you")
+  }
+
+  balances = state.current_balances()
+  if balances.any(balance => balance.verdict() is :no_closing_dip) {
+    fail error.conflict(
+      "Every tank needs a dip after its last delivery or dose.",
+      code: "no_closing_dip",
+    )
+  }
+
+  if balances.any(balance => balance.verdict() is :out_of_tolerance) {
+    fail error.conflict("A tank's figures don't match its closing dip.", code: "out_of_tolerance")
+  }
+
+  for balance in balances {
+    dip = balance.closing_dip else panic("a tank that balances has a closing dip")
+    state.tanks.put(balance.name, Tank { ..balance.tank, opening_stock: dip })
+  }
+
+  acceptance = Acceptance {
+    offer: pending,
+    accepted: Stamp { by: tx.user_id, at: tx.now },
+    balances,
+  }
+
+  state.shifts.put(number, Shift { ..shift, stage: :accepted(acceptance) })
+  state.start_next_shift(tx.user_id, tx.now)
 }

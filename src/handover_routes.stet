@@ -6,11 +6,13 @@ import server/verbs { Verbs }
 import ./handover
 import ./people
 import ./records { Note }
+import ./shift_routes
 import ./state { database }
 
 pub fn add_routes(edit router: http.Router<Text>) {
   router.write("POST /shifts/:shift/handovers", offer)
   router.write("POST /shifts/:shift/handovers/:number/withdraw", withdraw)
+  router.write("POST /shifts/:shift/handovers/:number/accept", accept)
 }
 
 data NewOffer is Json { to: Text, note: Note = "" }
@@ -29,5 +31,13 @@ fn withdraw(caller: SignedIn<Text>, request: Request, shift: Int, number: Int) -
   database.write(request, caller, (state, tx) => {
     handover.withdraw(edit state, tx, shift, number)
     http.empty(204)
+  })
+}
+
+// Replies with the shift that has just begun.
+fn accept(caller: SignedIn<Text>, request: Request, shift: Int, number: Int) -> Response {
+  database.write(request, caller, (state, tx) => {
+    handover.accept(edit state, tx, shift, number)
+    http.json_of(200, shift_routes.view(state, state.current_shift))
   })
 }

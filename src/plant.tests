@@ -61,3 +61,7 @@ pub fn offer(by: Str, to: Str, shift: Int = 1) -> Reply {
 pub fn withdraw(by: Str, shift: Int = 1, number: Int = 1) -> Reply {
   person(by).post("/shifts/{shift}/handovers/{number}/withdraw", "")
 }
+
+pub fn accept(by: Str, shift: Int = 1, number: Int = 1) -> Reply {
+  person(by).post("/shifts/{shift}/handovers/{number}/accept", "")
+}

@@ -5,7 +5,7 @@ import json { Json }
 import server/http { Created, Reply, Request, Response, SignedIn }
 import server/verbs { Verbs }
 import ./paging { WantedPage }
-import ./records { Litres, Tank, Volume }
+import ./records { Litres, Stamp, Tank, Volume }
 import ./shifts { Offer, Shift }
 import ./state { database, State }
 import ./stock { Balance, Verdict }
@@ -17,28 +17,29 @@ pub fn add_routes(edit router: http.Router<Text>) {
   router.write("POST /shifts", start_first)
 }
 
-type Status = open | offered
+type Status = open | offered | accepted
 
 data Summary is Json {
   number: Int,
   operator: Text,
   started_at: Moment,
   status: Status,
-  handover: Offer?,
+  handover: Offer? = none,
+  accepted: Stamp? = none,
 }
 
 fn summary(number: Int, shift: Shift) -> Summary {
-  base = Summary {
-    number,
-    operator: shift.operator,
-    started_at: shift.started_at,
-    status: :open,
-    handover: none,
-  }
+  base = Summary { number, operator: shift.operator, started_at: shift.started_at, status: :open }
 
   match shift.stage {
     :open => base
     :offered(offer) => Summary { ..base, status: :offered, handover: offer }
+    :accepted(acceptance) => Summary {
+      ..base,
+      status: :accepted,
+      handover: acceptance.offer,
+      accepted: acceptance.accepted,
+    }
   }
 }
 
@@ -80,11 +81,16 @@ fn balance_view(balance: Balance) -> BalanceView {
   }
 }
 
-data ShiftView is Json { summary: format.Flat<Summary>, tanks: List<BalanceView> }
+pub type ShiftView { summary: format.Flat<Summary>, tanks: List<BalanceView> }
+pub ShiftView is Json
 
-fn view(state: State, number: Int) -> ShiftView {
+pub fn view(state: State, number: Int) -> ShiftView {
   shift = error.found(state.shifts.get(number))
-  balances = state.current_balances()
+  balances = match shift.stage {
+    :open | :offered(_) => state.current_balances()
+    :accepted(acceptance) => acceptance.balances
+  }
+
   ShiftView { summary: format.Flat(summary(number, shift)), tanks: balances.map(balance_view) }
 }
 

@@ -23,12 +23,17 @@ pub fn State.start_next_shift(edit self, operator: Str, now: Moment) {
   @shifts.insert(@current_shift, Shift { operator, started_at: now })
 }
 
+pub fn shift_accepted() -> error.Error {
+  error.conflict("That shift has been handed over, and can't change.", code: "shift_accepted")
+}
+
 // Returns a shift whose entries may change, or fails.
 pub fn State.open_shift(self, number: Int) -> Shift {
   shift = error.found(@shifts.get(number))
   match shift.stage {
     :open => shift
     :offered(_) => fail error.conflict("Withdraw the handover first.", code: "handover_pending")
+    :accepted(_) => fail shift_accepted()
   }
 }
 
@@ -42,9 +47,15 @@ pub State is saved_state.Stored {
   // This runs after every change, whichever route made it. If a rule is broken, nothing is saved.
   fn rules(before: State, after: State, edit tx: Tx) {
     // A new table won't compile until it's listed here.
-    State { tanks, shifts: _, entries, current_shift: _ } = after
+    State { tanks, shifts, entries, current_shift: _ } = after
 
-    by_supervisor = tanks.all_changes(before.tanks, (_, _, _) => tx.role >= supervisor_role)
+    by_supervisor = tanks.all_changes(before.tanks, (_, old_tank, new_tank) => {
+      is_same_setup = old_tank is some(was)
+        and new_tank is some(tank)
+        and Tank { ..tank, opening_stock: was.opening_stock } == was
+      is_same_setup or tx.role >= supervisor_role
+    })
+
     kept_by_supervisor = tx.keeps_rule("only a supervisor sets up a tank", by_supervisor)
     proved require kept_by_supervisor
 
@@ -62,6 +73,10 @@ pub State is saved_state.Stored {
 
     kept_only_while_open = tx.keeps_rule("only an open shift's entries change", only_while_open)
     proved require kept_only_while_open
+
+    is_final = shifts.all_old_rows(before.shifts, shift => shift.stage is not :accepted(_))
+    kept_is_final = tx.keeps_rule("an accepted shift never changes", is_final)
+    proved require kept_is_final
   }
 }
 

@@ -3,6 +3,7 @@
 import ./people { operator_role }
 import ./records { Correction, Kind, Stamp, Voiding, Volume }
 import ./shifts { Offer }
+import ./handover
 
 // Returns the name of the rule that this edit breaks when `who` makes it, or none if it's allowed.
 fn broken_rule(before: State, who: Str, make_edit: fn(edit State)) -> Text? {
@@ -86,4 +87,18 @@ test "only an open shift's entries change" {
   expect broken_rule(with_dose(), "ann", state => state.record(:dose, 1)) is none
   expect broken_rule(with_dose(), "ann", state => state.record(:dose, 1, shift: 2)) == rule
   expect broken_rule(with_offer(), "ann", state => state.record(:dose, 1)) == rule
+}
+
+fn State.accept_by_bo(edit self) {
+  handover.accept(edit self, saved_state.fake_tx("bo", Moment.epoch()), 1, 1)
+}
+
+test "an accepted shift and its entries never change" {
+  var before = with_offer()
+  before.accept_by_bo()
+  rule = "an accepted shift never changes"
+  expect broken_rule(before, "sam", state => state.edit_shift(shift => shift.stage = :open)) == rule
+  expect broken_rule(before, "sam", state => state.shifts.remove(1)) == rule
+  expect broken_rule(before, "sam", state => state.record(:dose, 1))
+    == "only an open shift's entries change"
 }
