@@ -39,6 +39,11 @@ pub fn State.open_shift(self, number: Int) -> Shift {
 
 // Returns each tank's figures for the current shift.
 pub fn State.current_balances(self) -> List<Balance> {
+  claim result.size == @tanks.entries().size
+  claim every i, (name, tank) in @tanks.entries() {
+    stock.is_true_account(result[i], name, tank, @entries.all().under(@current_shift).values())
+  }
+
   entries = @entries.all().under(@current_shift).values()
   @tanks.all().to_list().map(((name, tank)) => stock.balance(name, tank, entries))
 }
@@ -77,6 +82,36 @@ pub State is saved_state.Stored {
     is_final = shifts.all_old_rows(before.shifts, shift => shift.stage is not :accepted(_))
     kept_is_final = tx.keeps_rule("an accepted shift never changes", is_final)
     proved require kept_is_final
+
+    // The next rule relies on this one.
+    names_are_true = shifts.all_changes(before.shifts, (_, old_shift, new_shift) => {
+      shift = new_shift else return false
+      if shift.stage is :offered(offer) and offer.offered.by != tx.user_id { return false }
+      shift.operator == (old_shift?.operator else tx.user_id)
+    })
+
+    kept_names_are_true =
+      tx.keeps_rule("a shift names who began it and who offered it", names_are_true)
+    proved require kept_names_are_true
+
+    by_incoming = shifts.all_changes(before.shifts, (_, old_shift, new_shift) => {
+      if new_shift?.stage is not some(:accepted(_)) { return true }
+      old_shift is some(was) and is_incoming(tx.user_id, was)
+    })
+
+    kept_by_incoming = tx.keeps_rule("nobody accepts their own handover", by_incoming)
+    proved require kept_by_incoming
+
+    figures_match = shifts.all_changes(before.shifts, (number, _, new_shift) => {
+      some(:accepted(acceptance)) = new_shift?.stage else return true
+      number == before.current_shift
+        and acceptance.balances == before.current_balances()
+        and acceptance.balances.all(balance => balance.verdict() is :balanced)
+    })
+
+    kept_figures_match =
+      tx.keeps_rule("a shift is accepted only if every tank balances", figures_match)
+    proved require kept_figures_match
   }
 }
 
@@ -88,4 +123,12 @@ fn only_adds_to(was: Entry, entry: Entry) -> Bool {
       corrections: entry.corrections.first_items(was.corrections.size),
       voided: none,
     } == was
+}
+
+// Returns whether a shift is on offer to this person, and is neither theirs nor offered by them.
+fn is_incoming(who: Str, shift: Shift) -> Bool {
+  shift.stage is :offered(offer)
+    and who == offer.to
+    and who != offer.offered.by
+    and who != shift.operator
 }

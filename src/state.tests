@@ -2,8 +2,7 @@
 // would notice if a rule were weakened or removed.
 import ./people { operator_role }
 import ./records { Correction, Kind, Stamp, Voiding, Volume }
-import ./shifts { Offer }
-import ./handover
+import ./shifts { Acceptance, Offer }
 
 // Returns the name of the rule that this edit breaks when `who` makes it, or none if it's allowed.
 fn broken_rule(before: State, who: Str, make_edit: fn(edit State)) -> Text? {
@@ -89,16 +88,61 @@ test "only an open shift's entries change" {
   expect broken_rule(with_offer(), "ann", state => state.record(:dose, 1)) == rule
 }
 
-fn State.accept_by_bo(edit self) {
-  handover.accept(edit self, saved_state.fake_tx("bo", Moment.epoch()), 1, 1)
+// Does what an acceptance does, without any of its checks.
+fn State.force_acceptance(edit self, by: Str) {
+  some(:offered(offer)) = @shifts.get(1)?.stage else panic("shift 1 is on offer")
+  balances = @current_balances()
+  if balances[0].closing_dip is some(dip) { @edit_tank(tank => tank.opening_stock = dip) }
+  @edit_shift(shift => shift.stage = :accepted(Acceptance { offer, accepted: stamp(by), balances }))
+  @start_next_shift(by, Moment.epoch())
 }
 
 test "an accepted shift and its entries never change" {
   var before = with_offer()
-  before.accept_by_bo()
+  before.force_acceptance("bo")
   rule = "an accepted shift never changes"
   expect broken_rule(before, "sam", state => state.edit_shift(shift => shift.stage = :open)) == rule
   expect broken_rule(before, "sam", state => state.shifts.remove(1)) == rule
   expect broken_rule(before, "sam", state => state.record(:dose, 1))
     == "only an open shift's entries change"
+}
+
+test "a shift names who began it and who offered it" {
+  rule = "a shift names who began it and who offered it"
+  offer = Offer { number: 1, to: "bo", note: "", offered: stamp("ann") }
+  expect broken_rule(with_dose(), "ann", s => s.edit_shift(it => it.stage = :offered(offer)))
+    is none
+  expect broken_rule(with_dose(), "bo", s => s.edit_shift(it => it.stage = :offered(offer))) == rule
+  expect broken_rule(with_dose(), "bo", s => s.edit_shift(it => it.operator = "bo")) == rule
+  expect broken_rule(with_tank(), "bo", s => s.start_next_shift("ann", Moment.epoch())) == rule
+}
+
+fn broken_by_accepting(before: State, who: Str) -> Text? {
+  broken_rule(before, who, state => state.force_acceptance(who))
+}
+
+test "nobody accepts their own handover" {
+  rule = "nobody accepts their own handover"
+  expect broken_by_accepting(with_offer(), "bo") is none
+  expect broken_by_accepting(with_offer(), "cy") == rule
+  expect broken_by_accepting(with_offer(by: "sam", to: "ann"), "ann") == rule
+  expect broken_by_accepting(with_offer(by: "sam", to: "sam"), "sam") == rule
+}
+
+test "a shift is accepted only if every tank balances" {
+  rule = "a shift is accepted only if every tank balances"
+  expect broken_by_accepting(with_offer(dip: 92.001), "bo") == rule
+
+  var undipped = with_offer()
+  undipped.tanks.insert("hypo", new_tank())
+  expect broken_by_accepting(undipped, "bo") == rule
+
+  // Nor does it help to leave that tank out of the record.
+  broken = broken_rule(undipped, "bo", state => {
+    state.tanks.remove("hypo")
+    state.force_acceptance("bo")
+    state.tanks.insert("hypo", new_tank())
+  })
+
+  expect broken == rule
 }
