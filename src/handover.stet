@@ -81,9 +81,19 @@ pub fn accept(edit state: State, tx: Tx, number: Int, offer_number: Int) {
     fail error.conflict("A tank's figures don't match its closing dip.", code: "out_of_tolerance")
   }
 
-  for balance in balances {
+  for done, balance in balances {
+    invariant every i in 0..done {
+      state.tanks.row(balances[i].name) is some(tank)
+        and tank.is_carried_over
+        and balances[i].closing_dip == tank.opening_stock
+    }
+
     dip = balance.closing_dip else panic("a tank that balances has a closing dip")
-    state.tanks.put(balance.name, Tank { ..balance.tank, opening_stock: dip })
+    state.tanks.put(balance.name, Tank {
+      ..balance.tank,
+      opening_stock: dip,
+      is_carried_over: true,
+    })
   }
 
   acceptance = Acceptance {

@@ -18,9 +18,10 @@ pub data Stamp is Json { by: Text, at: Moment }
 
 pub data Tank is Json {
   chemical: Chemical,
-  opening_stock: Volume,  // what it held when the current shift began
-  tolerance: Volume,      // the largest discrepancy allowed, in either direction
-  configured: Stamp,      // the latest change by a supervisor
+  opening_stock: Volume,          // what it held when the current shift began
+  tolerance: Volume,              // the largest discrepancy allowed, in either direction
+  configured: Stamp,              // the latest change by a supervisor
+  is_carried_over: Bool = false,  // whether `opening_stock` is the last shift's closing dip
 }
 
 pub type Kind = delivery | dose | dip

@@ -104,7 +104,7 @@ fn show(_: SignedIn<Text>, request: Request, shift: Int) -> ShiftView {
 
 fn start_first(caller: SignedIn<Text>, request: Request) -> Response {
   database.write(request, caller, (state, tx) => {
-    if state.current_shift != 0 {
+    if state.has_started() {
       fail error.conflict("Only a handover can start another shift.", code: "already_started")
     }
 

@@ -18,6 +18,8 @@ pub State is store.Tables
 
 pub const database = saved_state.Database<State>.new()
 
+pub fn State.has_started(self) -> Bool { @shifts.has(@current_shift) }
+
 pub fn State.start_next_shift(edit self, operator: Str, now: Moment) {
   @current_shift += 1
   @shifts.insert(@current_shift, Shift { operator, started_at: now })
@@ -52,13 +54,15 @@ pub State is saved_state.Stored {
   // This runs after every change, whichever route made it. If a rule is broken, nothing is saved.
   fn rules(before: State, after: State, edit tx: Tx) {
     // A new table won't compile until it's listed here.
-    State { tanks, shifts, entries, current_shift: _ } = after
+    State { tanks, shifts, entries, current_shift } = after
 
+    // An operator's acceptance sets each tank's opening stock, and nothing else about it.
+    is_handover = before.has_started() and current_shift != before.current_shift
     by_supervisor = tanks.all_changes(before.tanks, (_, old_tank, new_tank) => {
-      is_same_setup = old_tank is some(was)
+      if not is_handover { return tx.role >= supervisor_role }
+      old_tank is some(was)
         and new_tank is some(tank)
-        and Tank { ..tank, opening_stock: was.opening_stock } == was
-      is_same_setup or tx.role >= supervisor_role
+        and Tank { ..was, opening_stock: tank.opening_stock, is_carried_over: true } == tank
     })
 
     kept_by_supervisor = tx.keeps_rule("only a supervisor sets up a tank", by_supervisor)
@@ -104,7 +108,8 @@ pub State is saved_state.Stored {
 
     figures_match = shifts.all_changes(before.shifts, (number, _, new_shift) => {
       some(:accepted(acceptance)) = new_shift?.stage else return true
-      number == before.current_shift
+      is_handover
+        and number == before.current_shift
         and acceptance.balances == before.current_balances()
         and acceptance.balances.all(balance => balance.verdict() is :balanced)
     })
@@ -112,6 +117,22 @@ pub State is saved_state.Stored {
     kept_figures_match =
       tx.keeps_rule("a shift is accepted only if every tank balances", figures_match)
     proved require kept_figures_match
+
+    dips_carry_over = not is_handover
+      or (current_shift == before.current_shift + 1
+        and after.opens_with_dips_of(before.current_shift))
+
+    kept_dips_carry_over = tx.keeps_rule("closing dips are the next opening stock", dips_carry_over)
+    proved require kept_dips_carry_over
+
+    stock_stays = is_handover or tanks.all_changes(before.tanks, (_, old_tank, new_tank) => {
+      tank = new_tank else return false
+      was = old_tank else return true
+      not was.is_carried_over or (tank.is_carried_over and tank.opening_stock == was.opening_stock)
+    })
+
+    kept_stock_stays = tx.keeps_rule("stock that was carried over stays as it is", stock_stays)
+    proved require kept_stock_stays
   }
 }
 
@@ -131,4 +152,14 @@ fn is_incoming(who: Str, shift: Shift) -> Bool {
     and who == offer.to
     and who != offer.offered.by
     and who != shift.operator
+}
+
+// Returns whether this shift was accepted, and each tank's opening stock is its closing dip there.
+fn State.opens_with_dips_of(self, number: Int) -> Bool {
+  some(:accepted(acceptance)) = @shifts.get(number)?.stage else return false
+  acceptance.balances.all(balance => {
+    @tanks.get(balance.name) is some(tank)
+      and tank.is_carried_over
+      and balance.closing_dip == tank.opening_stock
+  })
 }

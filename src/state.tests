@@ -92,7 +92,10 @@ test "only an open shift's entries change" {
 fn State.force_acceptance(edit self, by: Str) {
   some(:offered(offer)) = @shifts.get(1)?.stage else panic("shift 1 is on offer")
   balances = @current_balances()
-  if balances[0].closing_dip is some(dip) { @edit_tank(tank => tank.opening_stock = dip) }
+  if balances[0].closing_dip is some(dip) {
+    @edit_tank(tank => tank = Tank { ..tank, opening_stock: dip, is_carried_over: true })
+  }
+
   @edit_shift(shift => shift.stage = :accepted(Acceptance { offer, accepted: stamp(by), balances }))
   @start_next_shift(by, Moment.epoch())
 }
@@ -145,4 +148,34 @@ test "a shift is accepted only if every tank balances" {
   })
 
   expect broken == rule
+}
+
+test "closing dips are the next opening stock" {
+  rule = "closing dips are the next opening stock"
+  broken = broken_rule(with_offer(dip: 91), "bo", state => {
+    state.force_acceptance("bo")
+    state.edit_tank(tank => tank.opening_stock = 90)
+  })
+
+  expect broken == rule
+  expect broken_rule(with_dose(), "bo", s => s.start_next_shift("bo", Moment.epoch())) == rule
+}
+
+test "stock that was carried over stays as it is" {
+  rule = "stock that was carried over stays as it is"
+  var carried = with_offer()
+  carried.force_acceptance("bo")
+  expect broken_rule(with_dose(), "sam", s => s.edit_tank(tank => tank.opening_stock = 5)) is none
+  expect broken_rule(carried, "sam", s => s.edit_tank(tank => tank.opening_stock = 5)) == rule
+  expect broken_rule(carried, "sam", s => s.edit_tank(tank => tank.is_carried_over = false)) == rule
+  expect broken_rule(carried, "sam", s => s.tanks.remove("alum")) == rule
+}
+
+test "a handover can't change a tolerance" {
+  broken = broken_rule(with_offer(), "bo", state => {
+    state.force_acceptance("bo")
+    state.edit_tank(tank => tank.tolerance = 50)
+  })
+
+  expect broken == "only a supervisor sets up a tank"
 }

@@ -55,12 +55,30 @@ fn add(caller: Staff<Text>, request: Request, new: NewTank) -> Response {
   })
 }
 
-data TankChange is Json { tolerance: Volume }
+data TankChange { tolerance: Volume?, opening_stock: Volume? }
+TankChange is Json { null_is_none = false }
 
 fn change(caller: Staff<Text>, request: Request, name: Str, wanted: TankChange) -> Response {
+  if wanted.tolerance is none and wanted.opening_stock is none {
+    fail error.bad_request("Send a tolerance or an opening_stock.")
+  }
+
   database.write(request, caller, (state, tx) => {
     var tank = error.found(state.tanks.get(name))
-    tank.tolerance = wanted.tolerance
+    if wanted.tolerance is some(tolerance) { tank.tolerance = tolerance }
+    if wanted.opening_stock is some(opening_stock) {
+      if tank.is_carried_over {
+        fail error.conflict(
+          "That tank's opening stock is its last closing dip.",
+          code: "carried_over",
+        )
+      }
+
+      // The figures that the incoming operator is reading mustn't change.
+      if state.has_started() { _ = state.open_shift(state.current_shift) }
+      tank.opening_stock = opening_stock
+    }
+
     tank.configured = Stamp { by: tx.user_id, at: tx.now }
     state.tanks.put(name, tank)
     http.json_of(200, view(name, tank))

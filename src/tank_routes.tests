@@ -1,4 +1,5 @@
 import server/scenarios { anonymous, kill, start }
+import ./plant
 import ./plant { add_tank, person, refusal, tank_json, with_server }
 
 with scenarios
@@ -66,5 +67,19 @@ test "a plant has at most 200 tanks" {
   with_server(() => {
     for i in 0..200 { add_tank("tank-{i}") }
     expect refusal(person("sam").post("/tanks", tank_json("alum"))) == "409 too_many_tanks"
+  })
+}
+
+test "a mistyped opening stock can be changed, but only before the tank's first handover" {
+  plant.with_first_shift(() => {
+    sam = person("sam")
+    expect sam.patch("/tanks/alum", `{}`).status() == 400
+    expect sam.patch("/tanks/alum", `{"opening_stock":1000}`).json_at("tolerance") == "2.000"
+    plant.record("dip", "1001")
+    expect plant.offer("ann", to: "bo").status() == 201
+    expect refusal(sam.patch("/tanks/alum", `{"opening_stock":5}`)) == "409 handover_pending"
+    expect plant.accept("bo").status() == 200
+    expect refusal(sam.patch("/tanks/alum", `{"opening_stock":5}`)) == "409 carried_over"
+    expect sam.get("/tanks").json_at("tanks.0.opening_stock") == "1001.000"
   })
 }
