@@ -11,6 +11,7 @@ import ./people { supervisor_role }
 import ./records { Correction, Entry, Kind, Note, Reason, Stamp, TankName, Voiding, Volume }
 import ./state { database, State }
 
+const max_entries = 10_000  // in one shift
 const max_corrections = 10  // An entry that has this many can still be voided, and made again.
 
 pub fn add_routes(edit router: http.Router<Text>) {
@@ -41,6 +42,13 @@ fn list(_: SignedIn<Text>, request: Request, shift: Int, wanted: WantedPage) -> 
 
 data NewEntry is Json { kind: Kind, tank: TankName, litres: Volume, note: Note = "" }
 
+// A full shift still takes the dips that it lacks, or it could never be handed over.
+fn is_needed_dip(state: State, new: NewEntry) -> Bool {
+  new.kind is :dip
+    and state.current_balances()
+      .any(balance => balance.name == new.tank and balance.closing_dip is none)
+}
+
 fn add(caller: SignedIn<Text>, request: Request, shift: Int, new: NewEntry) -> Response {
   database.write(request, caller, (state, tx) => {
     _ = state.open_shift(shift)
@@ -49,6 +57,13 @@ fn add(caller: SignedIn<Text>, request: Request, shift: Int, new: NewEntry) -> R
     }
 
     number = state.entries.count_under(shift) + 1
+    if number > max_entries and not is_needed_dip(state, new) {
+      fail error.conflict(
+        "This shift is full. Dip the tanks, and hand it over.",
+        code: "shift_full",
+      )
+    }
+
     recorded = Stamp { by: tx.user_id, at: tx.now }
     entry = Entry {
       kind: new.kind,
