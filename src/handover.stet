@@ -5,6 +5,7 @@ import ./people { supervisor_role }
 import ./records { Note, Stamp, Tank }
 import ./shifts { Acceptance, Offer, Shift }
 import ./state { shift_accepted, State }
+import ./stock
 
 // A supervisor can stand in for an operator who has gone home ill, or the shift could never end.
 fn acts_for_shift(tx: Tx, shift: Shift) -> Bool {
@@ -63,6 +64,13 @@ pub fn withdraw(edit state: State, tx: Tx, number: Int, offer_number: Int) {
 
 // Ends the shift, and starts the next one with the caller in charge.
 pub fn accept(edit state: State, tx: Tx, number: Int, offer_number: Int) {
+  // `State.rules` stops a bad handover. This says that a good one is never refused, which would
+  // leave an operator unable to go home.
+  claim if is_awaited(old state, tx.user_id, number, offer_number)
+      and (old state).current_balances().all(balance => stock.is_within_tolerance(balance)) {
+    succeeds and state.current_shift == number + 1
+  }
+
   (shift, pending) = pending_offer(state, number, offer_number)
   if tx.user_id == shift.operator or tx.user_id == pending.offered.by { fail own_handover() }
   if tx.user_id != pending.to {
@@ -104,4 +112,15 @@ pub fn accept(edit state: State, tx: Tx, number: Int, offer_number: Int) {
 
   state.shifts.put(number, Shift { ..shift, stage: :accepted(acceptance) })
   state.start_next_shift(tx.user_id, tx.now)
+}
+
+// Returns whether the current shift has this offer, from other people to `who`.
+spec fn is_awaited(state: State, who: Str, number: Int, offer_number: Int) -> Bool {
+  shift = state.shifts.row(number) else return false
+  :offered(pending) = shift.stage else return false
+  number == state.current_shift
+    and pending.number == offer_number
+    and pending.to == who
+    and pending.offered.by != who
+    and shift.operator != who
 }

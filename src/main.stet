@@ -15,6 +15,9 @@ import ./state { database }
 import ./tank_routes
 
 fn add_routes(edit router: http.Router<Text>) {
+  // Every route needs a token.
+  claim before http.Router.adds(_, route, _) { route.entry is :credential | :staff }
+
   tank_routes.add_routes(edit router)
   shift_routes.add_routes(edit router)
   entry_routes.add_routes(edit router)
