@@ -14,3 +14,17 @@
 5. Only a supervisor sets up a tank or changes its tolerance.
 6. Correcting a mistake never hides what was first written, or who wrote it.
 7. What the service has confirmed is never lost, and a retry with the same idempotency key doesn't record a dose twice.
+
+## Other rules
+- A handover can be offered while the figures don't match. It's accepting it that's refused.
+- The tolerance that counts is the one at the moment of acceptance. A supervisor can change it while a handover is on offer, and only the latest change to a tank is kept with the shift.
+- A tank that's set up during a shift, even one that's on offer, needs a closing dip in that shift.
+- A tank's name is 1 to 40 lowercase letters, digits or hyphens. Neither its name nor its chemical can be changed.
+- A handover has to be offered to a name in `TOKENS`, other than the shift's operator and whoever offers it.
+- A withdrawn offer isn't kept in the journal, and can't be accepted. The next offer gets the next number.
+- A dose is recorded even if the journal says that the tank doesn't hold that much, since a delivery may be entered late.
+- Entries count in the order that they arrive, and get the server's time. So after entering a forgotten delivery or dose, enter the dip again.
+- A correction changes only an entry's volume, and doesn't move it. For the wrong tank or kind, void the entry and make another. Voiding is final, and if it's a dip, the tank's entry before it becomes the last.
+- A plant has at most 200 tanks, and an entry at most 10 corrections. A note or a reason has at most 500 bytes, and a chemical 100.
+- A shift takes 10,000 entries. After that it takes only the closing dips that it lacks, so it can still be handed over.
+- The server doesn't start unless `SUPERVISORS` has at least one name, and all of its names are in `TOKENS`.
