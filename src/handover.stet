@@ -96,6 +96,13 @@ pub fn accept(edit state: State, tx: Tx, number: Int, offer_number: Int) {
         and balances[i].closing_dip == tank.opening_stock
     }
 
+    invariant every name: Text {
+      state.tanks.row(name) == (old state).tanks.row(name)
+        or ((old state).tanks.row(name) is some(was)
+          and state.tanks.row(name) is some(tank)
+          and Tank { ..was, opening_stock: tank.opening_stock, is_carried_over: true } == tank)
+    }
+
     dip = balance.closing_dip else panic("a tank that balances has a closing dip")
     state.tanks.put(balance.name, Tank {
       ..balance.tank,

@@ -1,7 +1,7 @@
 // These tests break each rule in `State.rules` on purpose. The routes never do, so nothing else
 // would notice if a rule were weakened or removed.
-import ./people { operator_role }
-import ./records { Correction, Kind, Stamp, Voiding, Volume }
+import ./people { operator_role, supervisor_role }
+import ./records { Correction, Kind, Voiding, Volume }
 import ./shifts { Acceptance, Offer }
 
 // Returns the name of the rule that this edit breaks when `who` makes it, or none if it's allowed.

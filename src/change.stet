@@ -1,0 +1,109 @@
+// What each rule in `State.rules` means. They're written apart from the code that makes changes,
+// and don't call its checks, so that one slip can't be in both. They read only the rows that
+// changed, so they stay cheap as the journal grows.
+import ./people { supervisor_role }
+import ./records { Entry, Stamp, Tank }
+import ./shifts { Shift }
+import ./state { State }
+
+// One change to the journal. `stamp` and `role` are those of whoever was signed in to make it.
+pub data Change { before: read State, after: read State, stamp: Stamp, role: Int }
+
+fn Change.is_handover(self) -> Bool {
+  @before.has_started() and @after.current_shift != @before.current_shift
+}
+
+// ## Tanks
+
+// An operator's acceptance sets each tank's opening stock, and nothing else about it.
+pub fn Change.only_supervisor_sets_up_tanks(self) -> Bool {
+  @after.tanks.all_changes(@before.tanks, (_, old_tank, new_tank) => {
+    if not @is_handover() { return @role >= supervisor_role }
+    old_tank is some(was)
+      and new_tank is some(tank)
+      and Tank { ..was, opening_stock: tank.opening_stock, is_carried_over: true } == tank
+  })
+}
+
+pub fn Change.carried_stock_stays(self) -> Bool {
+  @is_handover() or @after.tanks.all_changes(@before.tanks, (_, old_tank, new_tank) => {
+    tank = new_tank else return false
+    was = old_tank else return true
+    not was.is_carried_over or (tank.is_carried_over and tank.opening_stock == was.opening_stock)
+  })
+}
+
+// ## Entries
+
+pub fn Change.entries_are_only_added_to(self) -> Bool {
+  @after.entries.all_changes(@before.entries, (_, old_entry, new_entry) => {
+    was = old_entry else return true
+    new_entry is some(entry) and only_adds_to(was, entry)
+  })
+}
+
+// Returns whether `entry` still has all that `was` had.
+fn only_adds_to(was: Entry, entry: Entry) -> Bool {
+  was.voided is none
+    and Entry {
+      ..entry,
+      corrections: entry.corrections.first_items(was.corrections.size),
+      voided: none,
+    } == was
+}
+
+pub fn Change.entries_change_only_while_open(self) -> Bool {
+  @after.entries.all_changes(@before.entries, ((number, _), _, _) => {
+    @before.shifts.get(number)?.stage == :open and @after.shifts.get(number)?.stage == :open
+  })
+}
+
+// ## Shifts and their handovers
+
+pub fn Change.accepted_shifts_are_final(self) -> Bool {
+  @after.shifts.all_old_rows(@before.shifts, shift => shift.stage is not :accepted(_))
+}
+
+// `only_incoming_accepts` relies on this.
+pub fn Change.shifts_are_signed(self) -> Bool {
+  @after.shifts.all_changes(@before.shifts, (_, old_shift, new_shift) => {
+    shift = new_shift else return false
+    if shift.stage is :offered(offer) and offer.offered.by != @stamp.by { return false }
+    shift.operator == (old_shift?.operator else @stamp.by)
+  })
+}
+
+pub fn Change.only_incoming_accepts(self) -> Bool {
+  @after.shifts.all_changes(@before.shifts, (_, old_shift, new_shift) => {
+    if new_shift?.stage is not some(:accepted(_)) { return true }
+    old_shift is some(was) and is_incoming(@stamp.by, was)
+  })
+}
+
+// Returns whether a shift is on offer to this person, and is neither theirs nor offered by them.
+fn is_incoming(who: Str, shift: Shift) -> Bool {
+  shift.stage is :offered(offer)
+    and who == offer.to
+    and who != offer.offered.by
+    and who != shift.operator
+}
+
+pub fn Change.accepted_figures_match(self) -> Bool {
+  @after.shifts.all_changes(@before.shifts, (number, _, new_shift) => {
+    some(:accepted(acceptance)) = new_shift?.stage else return true
+    @is_handover()
+      and number == @before.current_shift
+      and acceptance.balances == @before.current_balances()
+      and acceptance.balances.all(balance => balance.verdict() is :balanced)
+  })
+}
+
+pub fn Change.dips_carry_over(self) -> Bool {
+  if not @is_handover() { return true }
+  some(:accepted(acceptance)) = @after.shifts.get(@before.current_shift)?.stage else return false
+  @after.current_shift == @before.current_shift + 1 and acceptance.balances.all(balance => {
+    @after.tanks.get(balance.name) is some(tank)
+      and tank.is_carried_over
+      and balance.closing_dip == tank.opening_stock
+  })
+}
