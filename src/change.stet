@@ -25,6 +25,12 @@ pub fn Change.only_supervisor_sets_up_tanks(self) -> Bool {
   })
 }
 
+// A handover isn't a supervisor's change, and the rule above has it leave `configured` alone.
+pub fn Change.tanks_are_signed(self) -> Bool {
+  @is_handover()
+    or @after.tanks.all_changes(@before.tanks, (_, _, new_tank) => new_tank?.configured == @stamp)
+}
+
 pub fn Change.carried_stock_stays(self) -> Bool {
   @is_handover() or @after.tanks.all_changes(@before.tanks, (_, old_tank, new_tank) => {
     tank = new_tank else return false
@@ -52,6 +58,17 @@ fn only_adds_to(was: Entry, entry: Entry) -> Bool {
     } == was
 }
 
+// An entry that was already void can't change, so any voiding here is new.
+pub fn Change.entries_are_signed(self) -> Bool {
+  @after.entries.all_changes(@before.entries, (_, old_entry, new_entry) => {
+    entry = new_entry else return true
+    earlier = old_entry?.corrections.size else 0
+    (old_entry is not none or entry.recorded == @stamp)
+      and (every i in earlier..entry.corrections.size { entry.corrections[i].recorded == @stamp })
+      and (entry.voided is none or entry.voided?.recorded == @stamp)
+  })
+}
+
 pub fn Change.entries_change_only_while_open(self) -> Bool {
   @after.entries.all_changes(@before.entries, ((number, _), _, _) => {
     @before.shifts.get(number)?.stage == :open and @after.shifts.get(number)?.stage == :open
@@ -68,8 +85,9 @@ pub fn Change.accepted_shifts_are_final(self) -> Bool {
 pub fn Change.shifts_are_signed(self) -> Bool {
   @after.shifts.all_changes(@before.shifts, (_, old_shift, new_shift) => {
     shift = new_shift else return false
-    if shift.stage is :offered(offer) and offer.offered.by != @stamp.by { return false }
+    if shift.stage is :offered(offer) and offer.offered != @stamp { return false }
     shift.operator == (old_shift?.operator else @stamp.by)
+      and shift.started_at == (old_shift?.started_at else @stamp.at)
   })
 }
 
@@ -86,6 +104,15 @@ fn is_incoming(who: Str, shift: Shift) -> Bool {
     and who == offer.to
     and who != offer.offered.by
     and who != shift.operator
+}
+
+pub fn Change.acceptances_are_true(self) -> Bool {
+  @after.shifts.all_changes(@before.shifts, (_, old_shift, new_shift) => {
+    some(:accepted(acceptance)) = new_shift?.stage else return true
+    old_shift?.stage is some(:offered(offer))
+      and acceptance.offer == offer
+      and acceptance.accepted == @stamp
+  })
 }
 
 pub fn Change.accepted_figures_match(self) -> Bool {

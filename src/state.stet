@@ -94,5 +94,18 @@ pub State is saved_state.Stored {
     kept_stock_stays =
       tx.keeps_rule("stock that was carried over stays as it is", change.carried_stock_stays())
     proved require kept_stock_stays
+
+    kept_tanks_signed = tx.keeps_rule("a tank names who last changed it", change.tanks_are_signed())
+    proved require kept_tanks_signed
+
+    kept_entries_signed =
+      tx.keeps_rule("an entry names who wrote, corrected or voided it", change.entries_are_signed())
+    proved require kept_entries_signed
+
+    kept_acceptance_true = tx.keeps_rule(
+      "an acceptance keeps its offer, and names who accepted",
+      change.acceptances_are_true(),
+    )
+    proved require kept_acceptance_true
   }
 }

@@ -15,6 +15,11 @@ fn broken_rule(before: State, who: Str, make_edit: fn(edit State)) -> Text? {
 
 fn stamp(by: Str) -> Stamp { Stamp { by, at: Moment.epoch() } }
 
+// Returns stamps that `who` mustn't leave: one with another's name, and one with another time.
+fn false_stamps(who: Str) -> List<Stamp> {
+  [stamp("cy"), Stamp { by: who, at: Moment.epoch() + 1ms }]
+}
+
 fn new_tank() -> Tank {
   Tank { chemical: "Alum", opening_stock: 100, tolerance: 2, configured: stamp("sam") }
 }
@@ -118,6 +123,13 @@ test "a shift names who began it and who offered it" {
   expect broken_rule(with_dose(), "bo", s => s.edit_shift(it => it.stage = :offered(offer))) == rule
   expect broken_rule(with_dose(), "bo", s => s.edit_shift(it => it.operator = "bo")) == rule
   expect broken_rule(with_tank(), "bo", s => s.start_next_shift("ann", Moment.epoch())) == rule
+
+  later = Moment.epoch() + 1ms
+  late_offer = Offer { ..offer, offered: Stamp { by: "ann", at: later } }
+  expect broken_rule(with_dose(), "ann", s => s.edit_shift(it => it.stage = :offered(late_offer)))
+    == rule
+  expect broken_rule(with_dose(), "ann", s => s.edit_shift(it => it.started_at = later)) == rule
+  expect broken_rule(with_tank(), "bo", s => s.start_next_shift("bo", later)) == rule
 }
 
 fn broken_by_accepting(before: State, who: Str) -> Text? {
@@ -178,4 +190,74 @@ test "a handover can't change a tolerance" {
   })
 
   expect broken == "only a supervisor sets up a tank"
+}
+
+test "a tank names who last changed it" {
+  rule = "a tank names who last changed it"
+  for configured in false_stamps("sam") {
+    tank = Tank { ..new_tank(), configured }
+    expect broken_rule(with_tank(), "sam", s => s.tanks.insert("hypo", tank)) == rule
+    expect broken_rule(with_tank(), "sam", s => s.tanks.put("alum", tank)) == rule
+
+    // Nor may a change keep the stamp of the one before it.
+    var before = State {}
+    before.tanks.insert("alum", tank)
+    expect broken_rule(before, "sam", s => s.edit_tank(it => it.tolerance = 9)) == rule
+  }
+}
+
+fn State.correct_dose(edit self, recorded: Stamp) {
+  @edit_dose(dose => dose.corrections.push(Correction { litres: 9, reason: "Misread", recorded }))
+}
+
+fn State.void_dose(edit self, recorded: Stamp) {
+  @edit_dose(dose => dose.voided = Voiding { reason: "Twice", recorded })
+}
+
+test "an entry names who wrote, corrected or voided it" {
+  rule = "an entry names who wrote, corrected or voided it"
+  expect broken_rule(with_dose(), "bo", s => s.record(:dose, 1)) == rule
+
+  var corrected = with_dose()
+  corrected.correct_dose(stamp("sam"))
+  expect broken_rule(corrected, "ann", s => s.correct_dose(stamp("ann"))) is none
+
+  for forged in false_stamps("ann") {
+    expect broken_rule(corrected, "ann", s => s.correct_dose(forged)) == rule
+    expect broken_rule(corrected, "ann", s => s.void_dose(forged)) == rule
+
+    behind_a_true_one = broken_rule(corrected, "ann", state => {
+      state.correct_dose(forged)
+      state.correct_dose(stamp("ann"))
+    })
+
+    on_a_new_entry = broken_rule(with_dose(), "ann", state => {
+      state.record(:dose, 1)
+      expect state.entries.update((1, 2), dose => {
+        dose.corrections.push(Correction { litres: 9, reason: "Misread", recorded: forged })
+      })
+    })
+
+    expect behind_a_true_one == rule and on_a_new_entry == rule
+  }
+}
+
+// Returns the rule that Bo breaks by accepting shift 1, with this edit to the record of that.
+fn broken_by_recording(make_edit: fn(edit Acceptance)) -> Text? {
+  broken_rule(with_offer(), "bo", state => {
+    state.force_acceptance("bo")
+    state.edit_shift(shift => if edit shift.stage is :accepted(it) { make_edit(edit it) })
+  })
+}
+
+test "an acceptance keeps its offer, and names who accepted" {
+  rule = "an acceptance keeps its offer, and names who accepted"
+  expect broken_by_recording(_ => {}) is none
+  expect broken_by_recording(it => it.offer.number = 2) == rule
+  expect broken_by_recording(it => it.offer.to = "cy") == rule
+  expect broken_by_recording(it => it.offer.note = "All is well") == rule
+  expect broken_by_recording(it => it.offer.offered.by = "sam") == rule
+  for forged in false_stamps("bo") {
+    expect broken_by_recording(it => it.accepted = forged) == rule
+  }
 }
