@@ -13,12 +13,14 @@ fn Change.is_handover(self) -> Bool {
   @before.has_started() and @after.current_shift != @before.current_shift
 }
 
+fn Change.is_by_supervisor(self) -> Bool { @role >= supervisor_role }
+
 // ## Tanks
 
 // An operator's acceptance sets each tank's opening stock, and nothing else about it.
 pub fn Change.only_supervisor_sets_up_tanks(self) -> Bool {
   @after.tanks.all_changes(@before.tanks, (_, old_tank, new_tank) => {
-    if not @is_handover() { return @role >= supervisor_role }
+    if not @is_handover() { return @is_by_supervisor() }
     old_tank is some(was)
       and new_tank is some(tank)
       and Tank { ..was, opening_stock: tank.opening_stock, is_carried_over: true } == tank
@@ -69,6 +71,15 @@ pub fn Change.entries_are_signed(self) -> Bool {
   })
 }
 
+pub fn Change.only_those_responsible_amend(self) -> Bool {
+  @after.entries.all_changes(@before.entries, ((number, _), old_entry, _) => {
+    was = old_entry else return true
+    was.recorded.by == @stamp.by
+      or @before.shifts.get(number)?.operator == @stamp.by
+      or @is_by_supervisor()
+  })
+}
+
 pub fn Change.entries_change_only_while_open(self) -> Bool {
   @after.entries.all_changes(@before.entries, ((number, _), _, _) => {
     @before.shifts.get(number)?.stage == :open and @after.shifts.get(number)?.stage == :open
@@ -88,6 +99,40 @@ pub fn Change.shifts_are_signed(self) -> Bool {
     if shift.stage is :offered(offer) and offer.offered != @stamp { return false }
     shift.operator == (old_shift?.operator else @stamp.by)
       and shift.started_at == (old_shift?.started_at else @stamp.at)
+  })
+}
+
+pub fn Change.only_outgoing_offers(self) -> Bool {
+  @after.shifts.all_changes(@before.shifts, (_, _, new_shift) => {
+    shift = new_shift else return true
+    :offered(offer) = shift.stage else return true
+    (shift.operator == @stamp.by or @is_by_supervisor())
+      and offer.to != shift.operator
+      and offer.to != @stamp.by
+  })
+}
+
+pub fn Change.only_its_parties_withdraw(self) -> Bool {
+  @after.shifts.all_changes(@before.shifts, (_, old_shift, new_shift) => {
+    was = old_shift else return true
+    :offered(offer) = was.stage else return true
+    new_shift?.stage is some(:accepted(_))
+      or was.operator == @stamp.by
+      or offer.to == @stamp.by
+      or @is_by_supervisor()
+  })
+}
+
+// An acceptance names an offer by its number. So an offer that's edited, or a number that's used
+// again, would have someone accept what they hadn't read.
+pub fn Change.offers_are_numbered(self) -> Bool {
+  @after.shifts.all_changes(@before.shifts, (_, old_shift, new_shift) => {
+    shift = new_shift else return true
+    made_before = old_shift?.offers_made else 0
+    :offered(offer) = shift.stage else return shift.offers_made == made_before
+    old_shift?.stage == :open
+      and offer.number == made_before + 1
+      and shift.offers_made == offer.number
   })
 }
 

@@ -107,5 +107,27 @@ pub State is saved_state.Stored {
       change.acceptances_are_true(),
     )
     proved require kept_acceptance_true
+
+    kept_who_amends =
+      tx.keeps_rule("only those responsible amend an entry", change.only_those_responsible_amend())
+    proved require kept_who_amends
+
+    kept_who_offers = tx.keeps_rule(
+      "only its operator or a supervisor offers a shift, to someone else",
+      change.only_outgoing_offers(),
+    )
+    proved require kept_who_offers
+
+    kept_who_withdraws = tx.keeps_rule(
+      "only its two operators or a supervisor withdraw an offer",
+      change.only_its_parties_withdraw(),
+    )
+    proved require kept_who_withdraws
+
+    kept_offer_numbers = tx.keeps_rule(
+      "an offer is never edited, and gets the next number",
+      change.offers_are_numbered(),
+    )
+    proved require kept_offer_numbers
   }
 }

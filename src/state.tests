@@ -2,7 +2,7 @@
 // would notice if a rule were weakened or removed.
 import ./people { operator_role, supervisor_role }
 import ./records { Correction, Kind, Voiding, Volume }
-import ./shifts { Acceptance, Offer }
+import ./shifts { Acceptance, Offer, Stage }
 
 // Returns the name of the rule that this edit breaks when `who` makes it, or none if it's allowed.
 fn broken_rule(before: State, who: Str, make_edit: fn(edit State)) -> Text? {
@@ -39,8 +39,8 @@ test "only a supervisor sets up a tank" (is_supervisor: Bool) {
   expect broken_rule(with_tank(), who, state => state.edit_tank(tank => tank.tolerance = 9)) == rule
 }
 
-fn State.record(edit self, kind: Kind, litres: Volume, shift: Int = 1) {
-  entry = Entry { kind, tank: "alum", original_litres: litres, note: "", recorded: stamp("ann") }
+fn State.record(edit self, kind: Kind, litres: Volume, shift: Int = 1, by: Str = "ann") {
+  entry = Entry { kind, tank: "alum", original_litres: litres, note: "", recorded: stamp(by) }
   @entries.insert((shift, @entries.count_under(shift) + 1), entry)
 }
 
@@ -77,12 +77,20 @@ test "an entry is only ever added to" {
 
 fn State.edit_shift(edit self, make_edit: fn(edit Shift)) { expect @shifts.update(1, make_edit) }
 
+// Does what an offer does, without any of its checks.
+fn State.force_offer(edit self, offer: Offer) {
+  @edit_shift(shift => shift = Shift { ..shift, offers_made: offer.number, stage: :offered(offer) })
+}
+
+fn new_offer(by: Str = "ann", to: Str = "bo", number: Int = 1) -> Offer {
+  Offer { number, to, note: "", offered: stamp(by) }
+}
+
 // Returns a State in which the tank has been dipped, and shift 1 is on offer.
 fn with_offer(dip: Volume = 91, by: Str = "ann", to: Str = "bo") -> State {
   var state = with_dose()
   state.record(:dip, dip)
-  offer = Offer { number: 1, to, note: "", offered: stamp(by) }
-  state.edit_shift(shift => shift.stage = :offered(offer))
+  state.force_offer(new_offer(by, to))
   state
 }
 
@@ -117,17 +125,15 @@ test "an accepted shift and its entries never change" {
 
 test "a shift names who began it and who offered it" {
   rule = "a shift names who began it and who offered it"
-  offer = Offer { number: 1, to: "bo", note: "", offered: stamp("ann") }
-  expect broken_rule(with_dose(), "ann", s => s.edit_shift(it => it.stage = :offered(offer)))
-    is none
-  expect broken_rule(with_dose(), "bo", s => s.edit_shift(it => it.stage = :offered(offer))) == rule
+  offer = new_offer(by: "ann")
+  expect broken_rule(with_dose(), "ann", s => s.force_offer(offer)) is none
+  expect broken_rule(with_dose(), "bo", s => s.force_offer(offer)) == rule
   expect broken_rule(with_dose(), "bo", s => s.edit_shift(it => it.operator = "bo")) == rule
   expect broken_rule(with_tank(), "bo", s => s.start_next_shift("ann", Moment.epoch())) == rule
 
   later = Moment.epoch() + 1ms
   late_offer = Offer { ..offer, offered: Stamp { by: "ann", at: later } }
-  expect broken_rule(with_dose(), "ann", s => s.edit_shift(it => it.stage = :offered(late_offer)))
-    == rule
+  expect broken_rule(with_dose(), "ann", s => s.force_offer(late_offer)) == rule
   expect broken_rule(with_dose(), "ann", s => s.edit_shift(it => it.started_at = later)) == rule
   expect broken_rule(with_tank(), "bo", s => s.start_next_shift("bo", later)) == rule
 }
@@ -260,4 +266,51 @@ test "an acceptance keeps its offer, and names who accepted" {
   for forged in false_stamps("bo") {
     expect broken_by_recording(it => it.accepted = forged) == rule
   }
+}
+
+test "only those responsible amend an entry" {
+  who = each("ann", "bo", "cy", "sam")
+  rule: Text? = if who == "cy" { "only those responsible amend an entry" } else { none }
+  var before = with_tank()
+  before.start_next_shift("ann", Moment.epoch())
+  before.record(:dose, 10, by: "bo")
+  expect broken_rule(before, who, s => s.correct_dose(stamp(who))) == rule
+  expect broken_rule(before, who, s => s.void_dose(stamp(who))) == rule
+}
+
+fn broken_by_offering(by: Str, to: Str) -> Text? {
+  broken_rule(with_dose(), by, state => state.force_offer(new_offer(by, to)))
+}
+
+test "only its operator or a supervisor offers a shift, to someone else" {
+  rule = "only its operator or a supervisor offers a shift, to someone else"
+  expect broken_by_offering("ann", to: "sam") is none
+  expect broken_by_offering("sam", to: "bo") is none
+  expect broken_by_offering("cy", to: "bo") == rule
+  expect broken_by_offering("sam", to: "ann") == rule
+  expect broken_by_offering("sam", to: "sam") == rule
+}
+
+fn State.force_withdrawal(edit self) { @edit_shift(shift => shift.stage = :open) }
+
+test "only its two operators or a supervisor withdraw an offer" {
+  rule = "only its two operators or a supervisor withdraw an offer"
+  expect broken_rule(with_offer(), each("ann", "bo", "sam"), s => s.force_withdrawal()) is none
+  expect broken_rule(with_offer(), "cy", s => s.force_withdrawal()) == rule
+}
+
+test "an offer is never edited, and gets the next number" {
+  rule = "an offer is never edited, and gets the next number"
+  expect broken_rule(with_offer(), "ann", s => s.force_offer(new_offer(to: "cy"))) == rule
+  expect broken_rule(with_offer(), "ann", s => s.force_offer(new_offer(number: 2))) == rule
+
+  var withdrawn = with_offer()
+  withdrawn.force_withdrawal()
+  expect broken_rule(withdrawn, "ann", s => s.force_offer(new_offer(number: 2))) is none
+  expect broken_rule(withdrawn, "ann", s => s.force_offer(new_offer(number: 1))) == rule
+  expect broken_rule(withdrawn, "ann", s => s.force_offer(new_offer(number: 3))) == rule
+  expect broken_rule(withdrawn, "ann", s => s.edit_shift(it => it.offers_made = 0)) == rule
+
+  uncounted = Stage.offered(new_offer(number: 2))
+  expect broken_rule(withdrawn, "ann", s => s.edit_shift(it => it.stage = uncounted)) == rule
 }
