@@ -92,6 +92,21 @@ pub fn Change.accepted_shifts_are_final(self) -> Bool {
   @after.shifts.all_old_rows(@before.shifts, shift => shift.stage is not :accepted(_))
 }
 
+// The only shift that's ever added is the next current one. `dips_carry_over` has the one before it
+// accepted in the same change.
+pub fn Change.shifts_follow_on(self) -> Bool {
+  number = @after.current_shift
+  adds_no_other = @after.shifts.all_changes(@before.shifts, (changed, old_shift, _) => {
+    old_shift is not none or (changed == number and number != @before.current_shift)
+  })
+
+  if number == @before.current_shift { return adds_no_other }
+  adds_no_other
+    and number == @before.current_shift + 1
+    and @after.shifts.get(number) == Shift { operator: @stamp.by, started_at: @stamp.at }
+    and @after.entries.count_under(number) == 0
+}
+
 // `only_incoming_accepts` relies on this.
 pub fn Change.shifts_are_signed(self) -> Bool {
   @after.shifts.all_changes(@before.shifts, (_, old_shift, new_shift) => {

@@ -129,5 +129,39 @@ pub State is saved_state.Stored {
       change.offers_are_numbered(),
     )
     proved require kept_offer_numbers
+
+    // This rule's proof needs facts about rows that the change doesn't read.
+    shifts_follow_on = change.shifts_follow_on()
+    tx.guard_rule("the next shift begins empty, under whoever took over", shifts_follow_on)
+
+    // Only the tests that break a rule on purpose skip proofs (see package.stet).
+    if not tx.skips_proof {
+      proved require if before.is_valid() { after.is_valid() }
+      proved require if before.is_valid() { shifts_follow_on }
+    }
+  }
+}
+
+// ## What's true of the whole journal
+// A new journal is valid, and `State.rules` proves that every change keeps it so.
+
+spec fn State.is_valid(self) -> Bool { @has_one_current_shift() and @has_no_stray_entries() }
+
+pub proof fn new_state_is_valid() { claim State {}.is_valid() }
+
+// Shifts are numbered from 1 with no gaps, and all but the last have been accepted.
+spec fn State.has_one_current_shift(self) -> Bool {
+  @current_shift >= 0 and every number: Int {
+    match @shifts.row(number) {
+      some(shift) =>
+        1 <= number <= @current_shift and (shift.stage is :accepted(_)) == (number < @current_shift)
+      none => number < 1 or number > @current_shift
+    }
+  }
+}
+
+spec fn State.has_no_stray_entries(self) -> Bool {
+  every shift: Int, number: Int {
+    if @entries.row((shift, number)) is not none { 1 <= shift <= @current_shift }
   }
 }

@@ -314,3 +314,37 @@ test "an offer is never edited, and gets the next number" {
   uncounted = Stage.offered(new_offer(number: 2))
   expect broken_rule(withdrawn, "ann", s => s.edit_shift(it => it.stage = uncounted)) == rule
 }
+
+// Returns the rule that Bo breaks by accepting shift 1, and then making this edit.
+fn broken_by_taking_over(before: State, make_edit: fn(edit State)) -> Text? {
+  broken_rule(before, "bo", state => {
+    state.force_acceptance("bo")
+    make_edit(edit state)
+  })
+}
+
+test "the next shift begins empty, under whoever took over" {
+  rule = "the next shift begins empty, under whoever took over"
+  spare = Shift { operator: "bo", started_at: Moment.epoch() }
+  expect broken_rule(with_tank(), "bo", s => s.start_next_shift("bo", Moment.epoch())) is none
+  expect broken_by_taking_over(with_offer(), _ => {}) is none
+
+  // There's never a second shift to work in, or none at all.
+  expect broken_rule(with_tank(), "bo", s => s.shifts.insert(0, spare)) == rule
+  expect broken_rule(with_dose(), "bo", s => s.shifts.insert(2, spare)) == rule
+  expect broken_by_taking_over(with_offer(), s => s.shifts.insert(3, spare)) == rule
+  expect broken_by_taking_over(with_offer(), s => s.shifts.remove(2)) == rule
+
+  // Nor does it take over a shift or an entry that was there already.
+  var stray_shift = with_offer()
+  stray_shift.shifts.insert(2, Shift { ..spare, operator: "cy" })
+  broken = broken_rule(stray_shift, "bo", state => {
+    state.shifts.remove(2)
+    state.force_acceptance("bo")
+    state.shifts.put(2, Shift { ..spare, operator: "cy" })
+  })
+
+  var stray_entry = with_offer()
+  stray_entry.record(:dose, 1, shift: 2)
+  expect broken == rule and broken_by_accepting(stray_entry, "bo") == rule
+}
