@@ -86,6 +86,40 @@ pub fn Change.entries_change_only_while_open(self) -> Bool {
   })
 }
 
+// A shift's entries count in the order of their numbers, and that decides which dip is the closing
+// one. This looks at the numbers that are in use, where the route only counts them.
+pub fn Change.new_entries_go_last(self) -> Bool {
+  @after.entries.all_changes(@before.entries, ((shift, number), old_entry, _) => {
+    old_entry is not none or not has_entry_after(@before, shift, number)
+  })
+}
+
+fn has_entry_after(state: State, shift: Int, number: Int) -> Bool {
+  claim if result {
+    any later: Int {
+      later > number and state.entries.row((shift, later)) is not none
+    }
+  }
+
+  later = state.entries.all().under(shift).after((shift, number)).keys()
+  prove if not later.is_empty() {
+    later[0].0 == shift
+      and later[0].1 > number
+      and state.entries.row((shift, later[0].1)) is not none
+  }
+
+  not later.is_empty()
+}
+
+// An entry for any other name would be left out of every tank's figures.
+pub fn Change.entries_name_tanks(self) -> Bool {
+  @after.entries.all_new_values(
+    @before.entries,
+    entry => entry.tank,
+    name => @after.tanks.has(name),
+  )
+}
+
 // ## Shifts and their handovers
 
 pub fn Change.accepted_shifts_are_final(self) -> Bool {

@@ -130,13 +130,21 @@ pub State is saved_state.Stored {
     )
     proved require kept_offer_numbers
 
-    // This rule's proof needs facts about rows that the change doesn't read.
+    kept_tank_exists =
+      tx.keeps_rule("an entry is for a tank that exists", change.entries_name_tanks())
+    proved require kept_tank_exists
+
+    // The proofs of these two need facts about rows that the change doesn't read.
+    entries_go_last = change.new_entries_go_last()
+    tx.guard_rule("a new entry goes after the others of its shift", entries_go_last)
+
     shifts_follow_on = change.shifts_follow_on()
     tx.guard_rule("the next shift begins empty, under whoever took over", shifts_follow_on)
 
     // Only the tests that break a rule on purpose skip proofs (see package.stet).
     if not tx.skips_proof {
       proved require if before.is_valid() { after.is_valid() }
+      proved require if before.is_valid() { entries_go_last }
       proved require if before.is_valid() { shifts_follow_on }
     }
   }
@@ -160,8 +168,11 @@ spec fn State.has_one_current_shift(self) -> Bool {
   }
 }
 
+// Each entry is in a shift that has begun, whose entries are numbered from 1 with no gaps.
 spec fn State.has_no_stray_entries(self) -> Bool {
   every shift: Int, number: Int {
-    if @entries.row((shift, number)) is not none { 1 <= shift <= @current_shift }
+    if @entries.row((shift, number)) is not none {
+      1 <= shift <= @current_shift and 1 <= number <= @entries.count_in(:under(shift))
+    }
   }
 }

@@ -348,3 +348,23 @@ test "the next shift begins empty, under whoever took over" {
   stray_entry.record(:dose, 1, shift: 2)
   expect broken == rule and broken_by_accepting(stray_entry, "bo") == rule
 }
+
+test "a new entry goes after the others of its shift" {
+  rule = "a new entry goes after the others of its shift"
+  dose = try with_dose().entries.get((1, 1))
+  expect broken_rule(with_dose(), "ann", s => s.entries.insert((1, 2), dose)) is none
+  expect broken_rule(with_dose(), "ann", s => s.entries.insert((1, 0), dose)) == rule
+
+  // Counting the entries would put this one before the dip.
+  var with_gap = with_dose()
+  with_gap.entries.insert((1, 4), Entry { ..dose, kind: :dip })
+  expect broken_rule(with_gap, "ann", s => s.record(:dose, 1)) == rule
+}
+
+test "an entry is for a tank that exists" {
+  dose = try with_dose().entries.get((1, 1))
+  expect broken_rule(with_dose(), "ann", s => s.entries.insert((1, 2), Entry {
+    ..dose,
+    tank: "lime",
+  })) == "an entry is for a tank that exists"
+}
