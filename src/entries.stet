@@ -1,0 +1,140 @@
+// Records, corrects and voids entries. `State.rules` stops a bad change, but it can't see what was
+// asked for. So the claims here say that just that is saved, and that a good request isn't refused.
+import error
+import json { Json }
+import server/saved_state { Tx }
+import ./people { supervisor_role }
+import ./records { Correction, Entry, Kind, Note, Reason, Stamp, TankName, Voiding, Volume }
+import ./state { State }
+
+const max_entries = 10_000  // in one shift
+const max_corrections = 10  // An entry that has this many can still be voided, and made again.
+
+pub data NewEntry is Json { kind: Kind, tank: TankName, litres: Volume, note: Note = "" }
+pub data NewCorrection is Json { litres: Volume, reason: Reason }
+pub data NewVoiding is Json { reason: Reason }
+
+// A full shift still takes the dips that it lacks, or it could never be handed over.
+fn is_needed_dip(state: State, new: NewEntry) -> Bool {
+  new.kind is :dip
+    and state.current_balances()
+      .any(balance => balance.name == new.tank and balance.closing_dip is none)
+}
+
+// Returns the new entry's number.
+pub fn record(edit state: State, tx: Tx, shift: Int, new: NewEntry) -> Int {
+  claim if succeeds {
+    (old state).entries.row((shift, result)) is none
+      and state.entries.differs_only_at((old state).entries, (shift, result))
+      and state.entries.row((shift, result)) is some(entry)
+      and is_as_sent(entry, new)
+  }
+
+  claim if is_open(old state, shift)
+      and (old state).tanks.row(new.tank) is not none
+      and (old state).entries.count_in(:under(shift)) < 10_000 {
+    succeeds
+  }
+
+  _ = state.open_shift(shift)
+  if not state.tanks.has(new.tank) {
+    fail error.new(422, "There's no tank with that name.", code: "unknown_tank")
+  }
+
+  number = state.entries.count_under(shift) + 1
+  if number > max_entries and not is_needed_dip(state, new) {
+    fail error.conflict("This shift is full. Dip the tanks, and hand it over.", code: "shift_full")
+  }
+
+  state.entries.insert((shift, number), Entry {
+    kind: new.kind,
+    tank: new.tank,
+    original_litres: new.litres,
+    note: new.note,
+    recorded: Stamp { by: tx.user_id, at: tx.now },
+  })
+
+  number
+}
+
+// Returns an entry, or fails if the caller can't correct or void it.
+fn entry_to_amend(state: State, tx: Tx, shift: Int, number: Int) -> Entry {
+  operator = state.open_shift(shift).operator
+  entry = error.found(state.entries.get((shift, number)))
+  if tx.user_id != entry.recorded.by and tx.user_id != operator and tx.role < supervisor_role {
+    fail error.forbidden(
+      "Only its author, the shift's operator or a supervisor can amend an entry.",
+      code: "not_your_entry",
+    )
+  }
+
+  if entry.voided is not none {
+    fail error.conflict("That entry is void.", code: "entry_void")
+  }
+
+  entry
+}
+
+pub fn correct(edit state: State, tx: Tx, shift: Int, number: Int, new: NewCorrection) {
+  claim state.entries.differs_only_at((old state).entries, (shift, number))
+  claim if succeeds {
+    (old state).entries.row((shift, number)) is some(was)
+      and state.entries.row((shift, number)) is some(entry)
+      and entry.corrections.size == was.corrections.size + 1
+      and entry.corrections.last()?.reason == new.reason
+      and entry.litres() == new.litres
+      and entry.voided is none
+  }
+
+  claim if may_amend(old state, tx, shift, number)
+      and (old state).entries.row((shift, number)) is some(was)
+      and was.corrections.size < 10 {
+    succeeds
+  }
+
+  var entry = entry_to_amend(state, tx, shift, number)
+  if entry.corrections.size >= max_corrections {
+    fail error.conflict("Void this entry, and make a new one.", code: "too_many_corrections")
+  }
+
+  recorded = Stamp { by: tx.user_id, at: tx.now }
+  entry.corrections.push(Correction { litres: new.litres, reason: new.reason, recorded })
+  state.entries.put((shift, number), entry)
+}
+
+pub fn void(edit state: State, tx: Tx, shift: Int, number: Int, new: NewVoiding) {
+  claim state.entries.differs_only_at((old state).entries, (shift, number))
+  claim if succeeds {
+    state.entries.row((shift, number)) is some(entry)
+      and entry.voided?.reason == new.reason
+      and (old state).entries.row((shift, number)) == Entry { ..entry, voided: none }
+  }
+
+  claim succeeds == may_amend(old state, tx, shift, number)
+
+  var entry = entry_to_amend(state, tx, shift, number)
+  entry.voided = Voiding { reason: new.reason, recorded: Stamp { by: tx.user_id, at: tx.now } }
+  state.entries.put((shift, number), entry)
+}
+
+// ## The terms of the claims
+
+spec fn is_as_sent(entry: Entry, new: NewEntry) -> Bool {
+  entry.kind == new.kind
+    and entry.tank == new.tank
+    and entry.original_litres == new.litres
+    and entry.note == new.note
+    and entry.corrections.is_empty()
+    and entry.voided is none
+}
+
+spec fn is_open(state: State, shift: Int) -> Bool { state.shifts.row(shift)?.stage == :open }
+
+spec fn may_amend(state: State, tx: Tx, shift: Int, number: Int) -> Bool {
+  entry = state.entries.row((shift, number)) else return false
+  is_open(state, shift)
+    and entry.voided is none
+    and (entry.recorded.by == tx.user_id
+      or state.shifts.row(shift)?.operator == tx.user_id
+      or tx.role >= supervisor_role)
+}
