@@ -6,6 +6,7 @@ import server/saved_state { Tx }
 import ./people { supervisor_role }
 import ./records { Correction, Entry, Kind, Note, Reason, Stamp, TankName, Voiding, Volume }
 import ./state { State }
+import ./stock
 
 const max_entries = 10_000  // in one shift
 const max_corrections = 10  // An entry that has this many can still be voided, and made again.
@@ -28,6 +29,17 @@ pub fn record(edit state: State, tx: Tx, shift: Int, new: NewEntry) -> Int {
       and state.entries.differs_only_at((old state).entries, (shift, result))
       and state.entries.row((shift, result)) is some(entry)
       and is_as_sent(entry, new)
+  }
+
+  // The harm to rule out is a handover on a dip that was taken before the stock last moved.
+  // `listed` is what the tanks' figures are worked out from.
+  claim if succeeds
+      and (old state).is_valid()
+      and state.entries.all().under(shift).to_list() returns _
+      and state.entries.all().under(shift).values() returns listed {
+    shift == state.current_shift
+      and stock.closing_dip_of(listed, new.tank)
+        == if new.kind is :dip { some(new.litres) } else { none }
   }
 
   claim if is_open(old state, shift)
@@ -54,6 +66,7 @@ pub fn record(edit state: State, tx: Tx, shift: Int, new: NewEntry) -> Int {
     recorded: Stamp { by: tx.user_id, at: tx.now },
   })
 
+  proof if (old state).is_valid() { highest_number_is_last(state, shift, number) }
   number
 }
 
@@ -137,4 +150,29 @@ spec fn may_amend(state: State, tx: Tx, shift: Int, number: Int) -> Bool {
     and (entry.recorded.by == tx.user_id
       or state.shifts.row(shift)?.operator == tx.user_id
       or tx.role >= supervisor_role)
+}
+
+// A walk's `values` don't say whose they are, so this goes by way of `to_list`. Either one panics
+// after four billion rows, which is why the claims suppose that they return.
+proof fn highest_number_is_last(state: State, shift: Int, number: Int) {
+  require state.entries.row((shift, number)) is not none
+  require every later: Int {
+    if later > number { state.entries.row((shift, later)) is none }
+  }
+
+  claim if state.entries.all().under(shift).to_list() returns _
+      and state.entries.all().under(shift).values() returns listed {
+    listed.last() == state.entries.row((shift, number))
+  }
+
+  if state.entries.all().under(shift).to_list() returns rows
+      and state.entries.all().under(shift).values() returns listed {
+    prove rows.size == listed.size
+    prove every i in 0..rows.size { rows[i].1 == listed[i] }
+    prove every i in 0..rows.size { state.entries.row(rows[i].0) == some(rows[i].1) }
+    prove any row in rows { row.0 == (shift, number) }
+    prove every i in 0..rows.size, j in 0..i { rows[j].0 < rows[i].0 }
+    prove every row in rows { row.0.0 == shift and row.0.1 <= number }
+    prove rows[rows.size - 1].0 == (shift, number)
+  }
 }

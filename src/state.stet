@@ -153,7 +153,7 @@ pub State is saved_state.Stored {
 // ## What's true of the whole journal
 // A new journal is valid, and `State.rules` proves that every change keeps it so.
 
-spec fn State.is_valid(self) -> Bool { @has_one_current_shift() and @has_no_stray_entries() }
+pub spec fn State.is_valid(self) -> Bool { @has_one_current_shift() and @has_no_stray_entries() }
 
 pub proof fn new_state_is_valid() { claim State {}.is_valid() }
 
