@@ -17,6 +17,12 @@ fn own_handover() -> error.Error {
 }
 
 pub fn offer(edit state: State, tx: Tx, number: Int, to: Str, note: Note) -> Offer {
+  claim succeeds == may_offer(old state, tx, number, to)
+  claim state.shifts.differs_only_at((old state).shifts, number)
+  claim if succeeds {
+    result.to == to and result.note == note and offer_of(state, number, result.number) == result
+  }
+
   var shift = state.open_shift(number)
   if not acts_for_shift(tx, shift) {
     fail error.forbidden(
@@ -51,6 +57,12 @@ fn pending_offer(state: State, number: Int, offer_number: Int) -> (Shift, Offer)
 
 // Opens the shift again. This is also how the incoming operator declines it.
 pub fn withdraw(edit state: State, tx: Tx, number: Int, offer_number: Int) {
+  claim if (old state).is_valid() {
+    succeeds == may_withdraw(old state, tx, number, offer_number)
+  }
+
+  claim if succeeds { state.shifts.row(number)?.stage == :open }
+
   (shift, pending) = pending_offer(state, number, offer_number)
   if not acts_for_shift(tx, shift) and tx.user_id != pending.to {
     fail error.forbidden(
@@ -69,6 +81,14 @@ pub fn accept(edit state: State, tx: Tx, number: Int, offer_number: Int) {
   claim if is_awaited(old state, tx.user_id, number, offer_number)
       and (old state).current_balances().all(balance => stock.is_within_tolerance(balance)) {
     succeeds and state.current_shift == number + 1
+  }
+
+  // What's accepted is the offer that the request named, and not one that has replaced it.
+  claim if succeeds {
+    is_awaited(old state, tx.user_id, number, offer_number)
+      and state.shifts.row(number)?.stage is some(:accepted(acceptance))
+      and acceptance.offer.number == offer_number
+      and state.current_shift == number + 1
   }
 
   (shift, pending) = pending_offer(state, number, offer_number)
@@ -119,6 +139,29 @@ pub fn accept(edit state: State, tx: Tx, number: Int, offer_number: Int) {
 
   state.shifts.put(number, Shift { ..shift, stage: :accepted(acceptance) })
   state.start_next_shift(tx.user_id, tx.now)
+}
+
+// ## The terms of the claims
+
+spec fn may_offer(state: State, tx: Tx, number: Int, to: Str) -> Bool {
+  shift = state.shifts.row(number) else return false
+  shift.stage is :open
+    and (tx.user_id == shift.operator or tx.role >= supervisor_role)
+    and to != shift.operator
+    and to != tx.user_id
+}
+
+// Returns the offer with this number, if it's waiting for an answer.
+spec fn offer_of(state: State, number: Int, offer_number: Int) -> Offer? {
+  some(:offered(pending)) = state.shifts.row(number)?.stage else return none
+  if pending.number == offer_number { pending } else { none }
+}
+
+spec fn may_withdraw(state: State, tx: Tx, number: Int, offer_number: Int) -> Bool {
+  pending = offer_of(state, number, offer_number) else return false
+  state.shifts.row(number)?.operator == tx.user_id
+    or pending.to == tx.user_id
+    or tx.role >= supervisor_role
 }
 
 // Returns whether the current shift has this offer, from other people to `who`.

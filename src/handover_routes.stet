@@ -23,12 +23,16 @@ fn offer(caller: SignedIn<Text>, request: Request, shift: Int, new: NewOffer) ->
   }
 
   database.write(request, caller, (state, tx) => {
+    claim handover.offer(_, _, shift, new.to, new.note) called and handover.offer.calls.size == 1
+
     Created(handover.offer(edit state, tx, shift, new.to, new.note)).respond()
   })
 }
 
 fn withdraw(caller: SignedIn<Text>, request: Request, shift: Int, number: Int) -> Response {
   database.write(request, caller, (state, tx) => {
+    claim handover.withdraw(_, _, shift, number) called and handover.withdraw.calls.size == 1
+
     handover.withdraw(edit state, tx, shift, number)
     http.empty(204)
   })
@@ -37,6 +41,8 @@ fn withdraw(caller: SignedIn<Text>, request: Request, shift: Int, number: Int) -
 // Replies with the shift that has just begun.
 fn accept(caller: SignedIn<Text>, request: Request, shift: Int, number: Int) -> Response {
   database.write(request, caller, (state, tx) => {
+    claim handover.accept(_, _, shift, number) called and handover.accept.calls.size == 1
+
     handover.accept(edit state, tx, shift, number)
     http.json_of(200, shift_routes.view(state, state.current_shift))
   })
