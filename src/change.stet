@@ -41,6 +41,25 @@ pub fn Change.carried_stock_stays(self) -> Bool {
   })
 }
 
+// A tank's chemical says what its entries are of, and `is_carried_over` that its stock was
+// measured.
+pub fn Change.tanks_keep_their_meaning(self) -> Bool {
+  @is_handover() or @after.tanks.all_changes(@before.tanks, (_, old_tank, new_tank) => {
+    tank = new_tank else return true
+    was = old_tank else return not tank.is_carried_over
+    tank.chemical == was.chemical and tank.is_carried_over == was.is_carried_over
+  })
+}
+
+// Like the entries, it's among the figures that the incoming operator is reading.
+pub fn Change.offered_stock_stays(self) -> Bool {
+  if @is_handover() { return true }
+  if @before.shifts.get(@before.current_shift)?.stage is not some(:offered(_)) { return true }
+  @after.tanks.all_changes(@before.tanks, (_, old_tank, new_tank) => {
+    old_tank is none or new_tank?.opening_stock == old_tank?.opening_stock
+  })
+}
+
 // ## Entries
 
 pub fn Change.entries_are_only_added_to(self) -> Bool {

@@ -134,6 +134,18 @@ pub State is saved_state.Stored {
       tx.keeps_rule("an entry is for a tank that exists", change.entries_name_tanks())
     proved require kept_tank_exists
 
+    kept_tank_meaning = tx.keeps_rule(
+      "a tank keeps its chemical, and only a handover carries its stock over",
+      change.tanks_keep_their_meaning(),
+    )
+    proved require kept_tank_meaning
+
+    kept_offered_stock = tx.keeps_rule(
+      "opening stock stays as it is while a shift is on offer",
+      change.offered_stock_stays(),
+    )
+    proved require kept_offered_stock
+
     // The proofs of these two need facts about rows that the change doesn't read.
     entries_go_last = change.new_entries_go_last()
     tx.guard_rule("a new entry goes after the others of its shift", entries_go_last)

@@ -368,3 +368,18 @@ test "an entry is for a tank that exists" {
     tank: "lime",
   })) == "an entry is for a tank that exists"
 }
+
+test "a tank keeps its chemical, and only a handover carries its stock over" {
+  rule = "a tank keeps its chemical, and only a handover carries its stock over"
+  carried = Tank { ..new_tank(), is_carried_over: true }
+  expect broken_rule(with_dose(), "sam", s => s.edit_tank(tank => tank.chemical = "Lime")) == rule
+  expect broken_rule(with_dose(), "sam", s => s.tanks.put("alum", carried)) == rule
+  expect broken_rule(with_dose(), "sam", s => s.tanks.insert("hypo", carried)) == rule
+}
+
+test "opening stock stays as it is while a shift is on offer" {
+  rule = "opening stock stays as it is while a shift is on offer"
+  expect broken_rule(with_offer(), "sam", s => s.edit_tank(tank => tank.opening_stock = 5)) == rule
+  expect broken_rule(with_offer(), "sam", s => s.edit_tank(tank => tank.tolerance = 5)) is none
+  expect broken_rule(with_offer(), "sam", s => s.tanks.insert("hypo", new_tank())) is none
+}
