@@ -8,3 +8,9 @@ limits src/main.stet
   may edit ($DATA or data) including $MORE_DATA
   // The rules in src/state.stet are proved for every change, with no exceptions.
   nobody may use saved_state.Tx.skip_proof
+  // Each change is made by `database.write` for a signed-in person, which is what puts their name on
+  // it and stops a retry from making it again.
+  nobody may use saved_state.Database.change, saved_state.Tx.act_for
+  nobody may use rules.Actor.ignore_idempotency_key
+  // The library's upkeep of the store, which main starts, has no caller.
+  only src/main may use rules.no_caller

@@ -1,0 +1,102 @@
+// A client that gets no reply sends its write again, with the same idempotency key.
+import tasks
+import server/scenarios { Reply, power_loss, start, wait }
+import ./plant { correction_json, entry_json, person, record, voiding_json, with_first_shift }
+
+with scenarios
+
+data Write { by: Text, method: Text = "POST", path: Text, body: Text = "" }
+
+fn Write.send(self, key: Str = "key") -> Reply {
+  person(@by).with_header("idempotency-key", key).call(@method, @path, @body)
+}
+
+const correction = Write { by: "ann", path: "/shifts/1/entries/1/correct", body: correction_json }
+const offer = Write { by: "ann", path: "/shifts/1/handovers", body: `{"to":"bo"}` }
+
+// Returns a shift's work, which uses every route that writes. Some of it undoes what came earlier,
+// so that a write which was made again would succeed, and show.
+fn whole_shift() -> List<Write> {
+  [
+    Write { by: "sam", path: "/tanks", body: plant.tank_json("alum") },
+    Write { by: "sam", method: "PATCH", path: "/tanks/alum", body: `{"tolerance":50}` },
+    Write { by: "sam", method: "PATCH", path: "/tanks/alum", body: `{"tolerance":0}` },
+    Write { by: "ann", path: "/shifts" },
+    Write { by: "ann", path: "/shifts/1/entries", body: entry_json("dose", "21") },
+    correction,
+    Write { ..correction, body: `{"litres":10,"reason":"Misread it again"}` },
+    Write { by: "bo", path: "/shifts/1/entries", body: entry_json("delivery", "5") },
+    Write { by: "bo", path: "/shifts/1/entries/2/void", body: voiding_json },
+    Write { by: "ann", path: "/shifts/1/entries", body: entry_json("dip", "90") },
+    offer,
+    Write { by: "bo", path: "/shifts/1/handovers/1/withdraw" },
+    offer,
+    Write { by: "bo", path: "/shifts/1/handovers/2/accept" },
+  ]
+}
+
+fn read_journal() -> List<Text> {
+  ["/tanks", "/shifts", "/shifts/1", "/shifts/1/entries", "/shifts/2/entries"].map(
+    path => person("cy").get(path).body
+  )
+}
+
+test "a retry of any write, however late, gets the first reply and changes nothing" {
+  plant.with_server(() => {
+    writes = whole_shift()
+    var replies = List<Reply>()
+    for at, write in writes {
+      replies.push(write.send("key-{at}"))
+      expect 200 <= replies[at].status() <= 204
+      journal = read_journal()
+
+      // All of these take less than the day that a key lasts.
+      wait(100m)
+      power_loss()
+      start([])
+      for i, first in replies {
+        retry = writes[i].send("key-{i}")
+        expect retry.status() == first.status() and retry.body == first.body
+        expect read_journal() == journal
+      }
+    }
+  })
+}
+
+// Sends a write twice at once while things fail, and then again. All that succeed have to agree.
+fn send_through_failures(write: Write, status: Int) {
+  replies = simulate(() => tasks.map_index(2, _ => write.send()))
+  retry = write.send()
+  expect retry.status() == status
+  for reply in replies {
+    if reply.end == :status(status) { expect reply.body == retry.body }
+  }
+}
+
+test "whatever fails, a correction is made once" {
+  with_first_shift(() => {
+    record("dose", "21")
+    send_through_failures(correction, 200)
+    expect person("cy").get("/shifts/1/entries").int_at("entries.0.corrections.size") == 1
+  })
+}
+
+test "whatever fails, an offer is made once, and a retry doesn't undo its withdrawal" {
+  with_first_shift(() => {
+    send_through_failures(offer, 201)
+    expect plant.withdraw("bo", number: 1).status() == 204
+    expect offer.send().int_at("number") == 1
+    expect person("cy").get("/shifts/1").text_at("status") == "open"
+    expect offer.send("another-key").int_at("number") == 2
+  })
+}
+
+test "a key is one person's, and for one request" {
+  with_first_shift(() => {
+    record("dose", "21")
+    expect correction.send().int_at("corrections.size") == 1
+    expect plant.refusal(offer.send()) == "409 key_reused"
+    expect plant.refusal(Write { ..correction, by: "cy" }.send()) == "403 not_your_entry"
+    expect Write { ..correction, by: "sam" }.send().text_at("corrections.1.recorded.by") == "sam"
+  })
+}
