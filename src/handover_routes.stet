@@ -18,12 +18,15 @@ pub fn add_routes(edit router: http.Router<Text>) {
 data NewOffer is Json { to: Text, note: Note = "" }
 
 fn offer(caller: SignedIn<Text>, request: Request, shift: Int, new: NewOffer) -> Response {
-  if not people.is_on_roster(new.to) {
-    fail error.new(422, "There's no operator with that name.", code: "unknown_operator")
-  }
-
+  is_known = people.is_on_roster(new.to)
   database.write(request, caller, (state, tx) => {
-    claim handover.offer(_, _, shift, new.to, new.note) called and handover.offer.calls.size == 1
+    claim if is_known { handover.offer(_, _, shift, new.to, new.note) called }
+    claim handover.offer.calls.size == if is_known { 1 } else { 0 }
+
+    // A retry skips this closure, so it gets its first reply even if the roster has changed.
+    if not is_known {
+      fail error.new(422, "There's no operator with that name.", code: "unknown_operator")
+    }
 
     Created(handover.offer(edit state, tx, shift, new.to, new.note)).respond()
   })

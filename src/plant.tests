@@ -6,9 +6,13 @@ import ./main
 
 pub fn token_of(name: Str) -> Text { "token-of-{name}-for-the-tests" }
 
+pub fn tokens_setting(names: [Str]) -> Text {
+  "TOKENS=" + names.map(name => "{name}:{token_of(name)}").join(",")
+}
+
 pub fn with_server(scene: fn()) {
-  tokens = ["sam", "ann", "bo", "cy"].map(name => "{name}:{token_of(name)}").join(",")
-  scenarios.run(main.main, settings: ["TOKENS={tokens}", "SUPERVISORS=sam"], scene)
+  tokens = tokens_setting(["sam", "ann", "bo", "cy"])
+  scenarios.run(main.main, settings: [tokens, "SUPERVISORS=sam"], scene)
 }
 
 pub fn person(name: Str) -> TestClient {

@@ -100,3 +100,16 @@ test "a key is one person's, and for one request" {
     expect Write { ..correction, by: "sam" }.send().text_at("corrections.1.recorded.by") == "sam"
   })
 }
+
+test "a retried offer gets its first reply, even if the incoming operator has left since" {
+  with_first_shift(() => {
+    first = offer.send()
+    start([plant.tokens_setting(["sam", "ann", "cy"])])
+    retry = offer.send()
+    expect retry.status() == 201 and retry.body == first.body
+
+    expect plant.accept("bo").status() == 401
+    expect plant.withdraw("ann").status() == 204
+    expect plant.refusal(offer.send("another-key")) == "422 unknown_operator"
+  })
+}
