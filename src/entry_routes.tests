@@ -103,3 +103,29 @@ test "an entry takes ten corrections, and can then still be voided" {
     expect ann.post("{path}/void", voiding_json).status() == 200
   })
 }
+
+test "when two corrections and a voiding race, just those that were confirmed are kept" {
+  with_first_shift(() => {
+    expect person("bo").post("/shifts/1/entries", entry_json("dose", "1")).status() == 201
+    names = ["ann", "bo", "sam"]
+    replies = simulate(only: [], () => tasks.map_index(3, i => {
+      (action, body) = if i == 2 { ("void", voiding_json) } else { ("correct", correction_json) }
+      person(names[i]).post("/shifts/1/entries/1/{action}", body)
+    }))
+
+    // Nothing changes once it's void.
+    saved = person("cy").get("/shifts/1/entries")
+    expect saved.json_at("entries.0") == replies[2].body
+    expect saved.text_at("entries.0.voided.recorded.by") == "sam"
+
+    var kept = List<Text>()
+    for i in 0..saved.int_at("entries.0.corrections.size") {
+      kept.push(saved.text_at("entries.0.corrections.{i}.recorded.by"))
+    }
+
+    for i in 0..2 {
+      expect kept.count(name => name == names[i]) == if replies[i].status() == 200 { 1 } else { 0 }
+      if replies[i].status() != 200 { expect refusal(replies[i]) == "409 entry_void" }
+    }
+  })
+}

@@ -10,17 +10,25 @@ type Kind = delivery | dose | dip
 type Amount = Int where 0 <= it <= 3
 
 type Step =
-  | enter(TankId, Kind, Amount)
+  | enter(Person, TankId, Kind, Amount)
   | dip_both(Amount, Amount)  // This reads each tank's expected stock, less 1, plus the amount.
-  | correct(u8, Amount)
-  | void(u8)
+  | correct(Person, u8, Amount)
+  | void(Person, u8)
   | set_tolerance(TankId, Amount)
   | hand_over(Person, Person)  // an offer to the first, which the second tries to accept
   | crash
 
 type Steps = List<Step> where it.size <= 24
 
-data Line { tank: TankId, kind: Kind, litres: Int, is_void: Bool = false }
+data Line {
+  author: Person,
+  tank: TankId,
+  kind: Kind,
+  first_litres: Int,
+  litres: Int,
+  corrected_by: List<Person> = [],
+  voided_by: Person? = none,
+}
 
 data Model {
   shift: Int = 1,
@@ -32,7 +40,7 @@ data Model {
 }
 
 fn Model.lines_of(self, tank: TankId) -> List<Line> {
-  @lines.filter(line => line.tank == tank and not line.is_void)
+  @lines.filter(line => line.tank == tank and line.voided_by is none)
 }
 
 fn Model.expected(self, tank: TankId) -> Int {
@@ -51,24 +59,41 @@ fn Model.matches(self, tank: TankId) -> Bool {
   @closing_dip(tank) is some(dip) and (dip - @expected(tank)).abs() <= @tolerance[Int(tank)]
 }
 
-fn Model.enter(edit self, tank: TankId, kind: Kind, litres: Int) {
-  plant.record(kind.name, "{litres}", tank.name)
-  @lines.push(Line { tank, kind, litres })
+fn Model.enter(edit self, author: Person, tank: TankId, kind: Kind, litres: Int) {
+  body = plant.entry_json(kind.name, "{litres}", tank.name)
+  expect person(author.name).post("/shifts/{@shift}/entries", body).int_at("number")
+    == @lines.size + 1
+  @lines.push(Line { author, tank, kind, first_litres: litres, litres })
 }
 
-// Corrects one of the entries, or voids it if `litres` is none.
-fn Model.amend(edit self, choice: u8, litres: Int?) {
+// Tries to correct one of the entries, or to void it if `litres` is none.
+fn Model.amend(edit self, by: Person, choice: u8, litres: Int?) {
   if @lines.is_empty() { return }
   at = Int(choice) % @lines.size
   path = "/shifts/{@shift}/entries/{at + 1}"
   reply = match litres {
-    some(n) => person("sam")
+    some(n) => person(by.name)
       .post("{path}/correct", json.object().put("litres", n).put("reason", "Misread").finish())
-    none => person("sam").post("{path}/void", plant.voiding_json)
+    none => person(by.name).post("{path}/void", plant.voiding_json)
   }
 
-  expect reply.status() == if @lines[at].is_void { 409 } else { 200 }
-  if litres is some(n) { @lines[at].litres = n } else { @lines[at].is_void = true }
+  edit line = @lines[at]
+  expected = if not [line.author, @operator, :sam].has(by) {
+    403
+  } else if line.voided_by is not none or (litres is not none and line.corrected_by.size == 10) {
+    409
+  } else {
+    200
+  }
+
+  expect reply.status() == expected
+  if expected != 200 { return }
+  if litres is some(n) {
+    line.litres = n
+    line.corrected_by.push(by)
+  } else {
+    line.voided_by = by
+  }
 }
 
 fn read_shift(number: Int) -> Text {
@@ -108,13 +133,13 @@ fn Model.hand_over(edit self, to: Person, acceptor: Person) {
 
 fn Model.run(edit self, step: Step) {
   match step {
-    :enter(tank, kind, litres) => @enter(tank, kind, litres)
+    :enter(by, tank, kind, litres) => @enter(by, tank, kind, litres)
     :dip_both(alum, hypo) => {
-      @enter(:alum, :dip, max(@expected(:alum) - 1 + alum, 0))
-      @enter(:hypo, :dip, max(@expected(:hypo) - 1 + hypo, 0))
+      @enter(:ann, :alum, :dip, max(@expected(:alum) - 1 + alum, 0))
+      @enter(:bo, :hypo, :dip, max(@expected(:hypo) - 1 + hypo, 0))
     }
-    :correct(choice, litres) => @amend(choice, litres)
-    :void(choice) => @amend(choice, none)
+    :correct(by, choice, litres) => @amend(by, choice, litres)
+    :void(by, choice) => @amend(by, choice, none)
     :set_tolerance(tank, litres) => {
       body = json.object().put("tolerance", litres).finish()
       expect person("sam").patch("/tanks/{tank.name}", body).status() == 200
@@ -128,6 +153,16 @@ fn Model.run(edit self, step: Step) {
   }
 }
 
+fn Line.expect_shown_as(self, entry: json.Node) {
+  expect entry.at("recorded").at("by").text() == @author.name
+  expect entry.at("tank").text() == @tank.name and entry.at("kind").text() == @kind.name
+  expect entry.at("original_litres").json() == "{@first_litres}.000"
+  expect entry.at("litres").json() == "{@litres}.000"
+  expect entry.at("corrections").items().map(it => it.at("recorded").at("by").text())
+    == @corrected_by.map(by => "{by.name}")
+  expect entry.at("voided").at("recorded").at("by").opt_text() == @voided_by.map(by => "{by.name}")
+}
+
 fn Model.expect_same_as_server(self) {
   current = person("cy").get("/shifts/current")
   expect current.int_at("number") == @shift and current.text_at("operator") == @operator.name
@@ -136,6 +171,11 @@ fn Model.expect_same_as_server(self) {
     expect current.json_at("tanks.{i}.expected_stock") == "{@expected(tank)}.000"
     expect (current.text_at("tanks.{i}.verdict") == "balanced") == @matches(tank)
   }
+
+  listed = person("cy").get("/shifts/{@shift}/entries?limit=200")
+  expect listed.int_at("entries.size") == @lines.size
+  page = json.parse(listed.body)
+  for i, line in @lines { line.expect_shown_as(page.at("entries").item(i)) }
 
   for i, text in @accepted { expect read_shift(i + 1) == text }
 }
