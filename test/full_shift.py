@@ -38,11 +38,13 @@ def start():
     raise AssertionError("the server didn't start")
 
 
-def call(who, method, path, body=None, status=200):
+def call(who, method, path, body=None, status=200, key=None):
     """Returns the JSON of a response that has to have this status."""
     if getattr(local, "connection", None) is None:
         local.connection = http.client.HTTPConnection("127.0.0.1", PORT, timeout=60)
     headers = {"Content-Type": "application/json", "Authorization": f"Bearer {TOKENS[who]}"}
+    if key is not None:
+        headers["Idempotency-Key"] = key
     local.connection.request(method, path, None if body is None else json.dumps(body), headers)
     response = local.connection.getresponse()
     text = response.read()
@@ -83,13 +85,15 @@ try:
 
     call("ann", "POST", "/shifts/1/handovers", {"to": "bo"}, 201)
     began = time.monotonic()
-    assert call("bo", "POST", "/shifts/1/handovers/1/accept")["number"] == 2
+    accepted = call("bo", "POST", "/shifts/1/handovers/1/accept", key="accept")
+    assert accepted["number"] == 2
     print(f"accepting took {time.monotonic() - began:.3f} s")
 
-    # All of it is really on the disk.
+    # All of it is really on the disk, including the largest reply that a retry can need.
     server.kill()
     server.wait()
     server = start()
+    assert call("bo", "POST", "/shifts/1/handovers/1/accept", key="accept") == accepted
     shift = call("bo", "GET", "/shifts/1")
     assert shift["status"] == "accepted"
     assert [tank["dosed"] for tank in shift["tanks"]] == [25 * MOST_LITRES] * 200
