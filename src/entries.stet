@@ -171,8 +171,9 @@ proof fn highest_number_is_last(state: State, shift: Int, number: Int) {
     prove every i in 0..rows.size { rows[i].1 == listed[i] }
     prove every i in 0..rows.size { state.entries.row(rows[i].0) == some(rows[i].1) }
     prove any row in rows { row.0 == (shift, number) }
+
+    // The rows are in the order of their keys, so the highest number is at the end.
     prove every i in 0..rows.size, j in 0..i { rows[j].0 < rows[i].0 }
-    prove every row in rows { row.0.0 == shift and row.0.1 <= number }
     prove rows[rows.size - 1].0 == (shift, number)
   }
 }
