@@ -13,7 +13,12 @@
 4. A shift's closing dips are the next shift's opening stock.
 5. Only a supervisor sets up a tank or changes its tolerance.
 6. Correcting a mistake never hides what was first written, or who wrote it.
-7. What the service has confirmed is never lost, and a retry with the same idempotency key doesn't record a dose twice.
+7. What the service has confirmed is never lost, and a retry with the same idempotency key gets the first reply and changes nothing.
+8. Each name in the journal's record of who did something is that of the person who was signed in, and an accepted shift keeps the offer that was really accepted.
+9. An entry is saved with the tank, kind and volume that were sent, after all the others of its shift.
+10. A handover leaves exactly one shift that isn't accepted, with no entries, under the person who accepted.
+11. Only its author, the shift's operator or a supervisor corrects or voids an entry.
+12. Only its operator or a supervisor offers a shift, and only they or the incoming operator withdraw the offer.
 
 ## Other rules
 - A handover can be offered while the figures don't match. It's accepting it that's refused.
@@ -21,6 +26,7 @@
 - A tank that's set up during a shift, even one that's on offer, needs a closing dip in that shift.
 - A tank's name is 1 to 40 lowercase letters, digits or hyphens. Neither its name nor its chemical can be changed.
 - A handover has to be offered to a name in `TOKENS`, other than the shift's operator and whoever offers it.
+- An offer stands if the incoming operator is taken out of `TOKENS`, so it has to be withdrawn.
 - A withdrawn offer isn't kept in the journal, and can't be accepted. The next offer gets the next number.
 - A dose is recorded even if the journal says that the tank doesn't hold that much, since a delivery may be entered late.
 - Entries count in the order that they arrive, and get the server's time. So after entering a forgotten delivery or dose, enter the dip again.
