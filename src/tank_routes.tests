@@ -83,3 +83,18 @@ test "a mistyped opening stock can be changed, but only before the tank's first 
     expect sam.get("/tanks").json_at("tanks.0.opening_stock") == "1001.000"
   })
 }
+
+test "a corrected opening stock still shows what was first written, and who wrote it" {
+  plant.with_first_shift(() => {
+    start(["SUPERVISORS=sam,cy"])
+    plant.record("dip", "60")
+    expect person("cy").patch("/tanks/alum", `{"opening_stock":60}`).status() == 200
+    expect plant.offer("ann", to: "bo").status() == 201
+    expect plant.accept("bo").status() == 200
+
+    history = person("bo").get("/tanks/alum/history")
+    expect history.status() == 200 and history.int_at("versions.size") == 1
+    expect history.json_at("versions.0.opening_stock") == "100.000"
+    expect history.text_at("versions.0.configured.by") == "sam"
+  })
+}
