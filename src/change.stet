@@ -60,6 +60,20 @@ pub fn Change.offered_stock_stays(self) -> Bool {
   })
 }
 
+// What a handover replaces is kept with the accepted shift (see `accepted_figures_match`).
+pub fn Change.replaced_tanks_are_kept(self) -> Bool {
+  @is_handover() or @after.tanks.all_changes(@before.tanks, (name, old_tank, _) => {
+    next = @before.tank_history.count_under(name) + 1
+    old_tank is none or @after.tank_history.get((name, next)) == old_tank
+  })
+}
+
+pub fn Change.tank_history_is_true(self) -> Bool {
+  @after.tank_history.all_changes(@before.tank_history, ((name, _), old_version, new_version) => {
+    old_version is none and new_version == @before.tanks.get(name)
+  })
+}
+
 // ## Entries
 
 pub fn Change.entries_are_only_added_to(self) -> Bool {

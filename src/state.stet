@@ -12,6 +12,9 @@ pub type State {
   pub shifts: store.Table<Int, Shift> = store.Table(),          // by number, from 1
   pub entries: store.Table<(Int, Int), Entry> = store.Table(),  // by shift, and number within it
   pub readonly current_shift: Int = 0,                          // 0 until the first has started
+
+  // Each version of a tank that a supervisor has replaced, by its name and a number from 1.
+  pub tank_history: store.Table<(Text, Int), Tank> = store.Table(),
 }
 
 pub State is store.Tables
@@ -54,7 +57,7 @@ pub State is saved_state.Stored {
   // This runs after every change, whichever route made it. If a rule is broken, nothing is saved.
   fn rules(before: State, after: State, edit tx: Tx) {
     // A new table won't compile until it's listed here.
-    State { tanks: _, shifts: _, entries: _, current_shift: _ } = after
+    State { tanks: _, shifts: _, entries: _, current_shift: _, tank_history: _ } = after
     change = Change { before, after, stamp: Stamp { by: tx.user_id, at: tx.now }, role: tx.role }
 
     kept_by_supervisor =
@@ -145,6 +148,14 @@ pub State is saved_state.Stored {
       change.offered_stock_stays(),
     )
     proved require kept_offered_stock
+
+    kept_replaced_tanks =
+      tx.keeps_rule("a change to a tank keeps what it replaced", change.replaced_tanks_are_kept())
+    proved require kept_replaced_tanks
+
+    kept_true_history =
+      tx.keeps_rule("a tank's history is true, and never changes", change.tank_history_is_true())
+    proved require kept_true_history
 
     // The proofs of these two need facts about rows that the change doesn't read.
     entries_go_last = change.new_entries_go_last()

@@ -24,7 +24,15 @@ fn new_tank() -> Tank {
   Tank { chemical: "Alum", opening_stock: 100, tolerance: 2, configured: stamp("sam") }
 }
 
-fn State.edit_tank(edit self, make_edit: fn(edit Tank)) { expect @tanks.update("alum", make_edit) }
+fn State.overwrite_tank(edit self, make_edit: fn(edit Tank)) {
+  expect @tanks.update("alum", make_edit)
+}
+
+fn State.edit_tank(edit self, make_edit: fn(edit Tank)) {
+  was = @tanks.get("alum") else panic("the tank has been set up")
+  @tank_history.insert(("alum", @tank_history.count_under("alum") + 1), was)
+  @overwrite_tank(make_edit)
+}
 
 fn with_tank() -> State {
   var state = State {}
@@ -106,7 +114,7 @@ fn State.force_acceptance(edit self, by: Str) {
   some(:offered(offer)) = @shifts.get(1)?.stage else panic("shift 1 is on offer")
   balances = @current_balances()
   if balances[0].closing_dip is some(dip) {
-    @edit_tank(tank => tank = Tank { ..tank, opening_stock: dip, is_carried_over: true })
+    @overwrite_tank(tank => tank = Tank { ..tank, opening_stock: dip, is_carried_over: true })
   }
 
   @edit_shift(shift => shift.stage = :accepted(Acceptance { offer, accepted: stamp(by), balances }))
@@ -382,4 +390,25 @@ test "opening stock stays as it is while a shift is on offer" {
   expect broken_rule(with_offer(), "sam", s => s.edit_tank(tank => tank.opening_stock = 5)) == rule
   expect broken_rule(with_offer(), "sam", s => s.edit_tank(tank => tank.tolerance = 5)) is none
   expect broken_rule(with_offer(), "sam", s => s.tanks.insert("hypo", new_tank())) is none
+}
+
+test "a change to a tank keeps what it replaced" {
+  rule = "a change to a tank keeps what it replaced"
+  var before = with_tank()
+  for _ in 0..2 {
+    expect broken_rule(before, "sam", s => s.edit_tank(it => it.opening_stock = 5)) is none
+    expect broken_rule(before, "sam", s => s.overwrite_tank(it => it.opening_stock = 5)) == rule
+    expect broken_rule(before, "sam", s => s.overwrite_tank(it => it.tolerance = 5)) == rule
+    before.edit_tank(tank => tank.opening_stock = 60)
+  }
+}
+
+test "a tank's history is true, and never changes" {
+  rule = "a tank's history is true, and never changes"
+  var before = with_tank()
+  before.edit_tank(tank => tank.opening_stock = 60)
+  latest = try before.tanks.get("alum")
+  expect broken_rule(before, "sam", s => s.tank_history.remove(("alum", 1))) == rule
+  expect broken_rule(before, "sam", s => s.tank_history.put(("alum", 1), latest)) == rule
+  expect broken_rule(before, "sam", s => s.tank_history.put(("alum", 2), new_tank())) == rule
 }
