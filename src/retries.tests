@@ -36,7 +36,8 @@ fn whole_shift() -> List<Write> {
 }
 
 fn read_journal() -> List<Text> {
-  ["/tanks", "/shifts", "/shifts/1", "/shifts/1/entries", "/shifts/2/entries"].map(
+  tanks = ["/tanks", "/tanks/alum/history"].map(path => person("cy").get(path).body)
+  tanks + ["/shifts", "/shifts/1", "/shifts/1/entries", "/shifts/2/entries"].map(
     path => person("cy").get(path).body
   )
 }

@@ -4,6 +4,7 @@ import format
 import json { Json }
 import server/http { Created, Request, Response, SignedIn, Staff, Reply }
 import server/verbs { Verbs }
+import ./paging { WantedPage }
 import ./records { Chemical, Stamp, Tank, TankName, Volume }
 import ./state { database }
 
@@ -11,6 +12,7 @@ const max_tanks = 200
 
 pub fn add_routes(edit router: http.Router<Text>) {
   router.read("GET /tanks", list)
+  router.read("GET /tanks/:name/history", list_history)
   router.write("POST /tanks", add)
   router.write("PATCH /tanks/:name", change)
 }
@@ -23,6 +25,18 @@ fn view(name: Str, tank: Tank) -> TankView { TankView { name, tank: format.Flat(
 fn list(_: SignedIn<Text>, request: Request) -> TankList {
   database.read(request, state => {
     TankList { tanks: state.tanks.all().map(row => view(row.key(), row.value())) }
+  })
+}
+
+data History { versions: List<Tank>, next: Text? }
+History is Json { writes_null = true }
+
+fn list_history(_: SignedIn<Text>, request: Request, name: Str, wanted: WantedPage) -> History {
+  database.read(request, state => {
+    if not state.tanks.has(name) { fail error.not_found() }
+    oldest_first = state.tank_history.all().under(name)
+    page = oldest_first.page(wanted.from, wanted.limit, (_, version) => some(version))
+    History { versions: page.items, next: page.next }
   })
 }
 
@@ -64,7 +78,8 @@ fn change(caller: Staff<Text>, request: Request, name: Str, wanted: TankChange) 
   }
 
   database.write(request, caller, (state, tx) => {
-    var tank = error.found(state.tanks.get(name))
+    was = error.found(state.tanks.get(name))
+    var tank = was
     if wanted.tolerance is some(tolerance) { tank.tolerance = tolerance }
     if wanted.opening_stock is some(opening_stock) {
       if tank.is_carried_over {
@@ -80,6 +95,7 @@ fn change(caller: Staff<Text>, request: Request, name: Str, wanted: TankChange) 
     }
 
     tank.configured = Stamp { by: tx.user_id, at: tx.now }
+    state.tank_history.insert((name, state.tank_history.count_under(name) + 1), was)
     state.tanks.put(name, tank)
     http.json_of(200, view(name, tank))
   })

@@ -1,3 +1,4 @@
+import tasks
 import server/scenarios { anonymous, kill, start }
 import ./plant
 import ./plant { add_tank, person, refusal, tank_json, with_server }
@@ -96,5 +97,39 @@ test "a corrected opening stock still shows what was first written, and who wrot
     expect history.status() == 200 and history.int_at("versions.size") == 1
     expect history.json_at("versions.0.opening_stock") == "100.000"
     expect history.text_at("versions.0.configured.by") == "sam"
+  })
+}
+
+test "a tank's history has just its own versions, a page at a time" {
+  with_server(() => {
+    (sam, ann) = (person("sam"), person("ann"))
+    for name in ["alum", "alum-2"] { add_tank(name) }
+    expect ann.get("/tanks/lime/history").status() == 404
+    expect ann.get("/tanks/alum/history").int_at("versions.size") == 0
+    for name in ["alum", "alum-2"] {
+      for body in [`{"tolerance":50}`, `{"tolerance":3}`] {
+        expect sam.patch("/tanks/{name}", body).status() == 200
+      }
+    }
+
+    first = ann.get("/tanks/alum/history?limit=1")
+    expect first.json_at("versions.0.tolerance") == "2.000"
+    second = ann.get("/tanks/alum/history?from={first.text_at("next")}")
+    expect second.int_at("versions.size") == 1 and second.json_at("next") == "null"
+    expect second.json_at("versions.0.tolerance") == "50.000"
+  })
+}
+
+test "when changes to a tank race, none is lost" {
+  with_server(() => {
+    add_tank("alum")
+    simulate(only: [], () => tasks.map_index(2, i => {
+      expect person("sam").patch("/tanks/alum", "\{\"tolerance\":{i + 3}}").status() == 200
+    }))
+
+    history = person("ann").get("/tanks/alum/history")
+    latest = person("ann").get("/tanks").json_at("tanks.0.tolerance")
+    expect history.json_at("versions.0.tolerance") == "2.000"
+    expect [history.json_at("versions.1.tolerance"), latest].sorted() == ["3.000", "4.000"]
   })
 }
