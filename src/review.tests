@@ -81,3 +81,23 @@ test "a supervisor's powers end with their role, and their name stays on what th
     }
   })
 }
+
+test "an accepted shift shows who set the tolerance that let it through" {
+  with_first_shift(() => {
+    start(["SUPERVISORS=sam,cy"])
+    record("dip", "60")
+    wait(1h)
+    expect person("sam").patch("/tanks/alum", `{"tolerance":50}`).status() == 200
+
+    // Cy only corrects the opening stock, though some clients send both fields.
+    wait(1h)
+    body = each(`{"opening_stock":101}`, `{"opening_stock":101,"tolerance":50}`)
+    expect person("cy").patch("/tanks/alum", body).status() == 200
+    expect plant.offer("ann", to: "bo").status() == 201
+    expect plant.accept("bo").status() == 200
+
+    shift = person("bo").get("/shifts/1")
+    expect signature(shift, "tanks.0.configured") == "cy at 11"
+    expect signature(shift, "tanks.0.tolerance_set") == "sam at 10"
+  })
+}
