@@ -33,6 +33,18 @@ pub fn Change.tanks_are_signed(self) -> Bool {
     or @after.tanks.all_changes(@before.tanks, (_, _, new_tank) => new_tank?.configured == @stamp)
 }
 
+// A wide tolerance can let a loss through, so no other change may put another name on it.
+pub fn Change.tolerances_are_signed(self) -> Bool {
+  @after.tanks.all_changes(@before.tanks, (_, old_tank, new_tank) => {
+    tank = new_tank else return true
+    if old_tank is some(was) and was.tolerance == tank.tolerance {
+      tank.tolerance_set == was.tolerance_set
+    } else {
+      tank.tolerance_set == @stamp
+    }
+  })
+}
+
 pub fn Change.carried_stock_stays(self) -> Bool {
   @is_handover() or @after.tanks.all_changes(@before.tanks, (_, old_tank, new_tank) => {
     tank = new_tank else return false

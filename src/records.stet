@@ -22,6 +22,7 @@ pub data Tank is Json {
   tolerance: Volume,              // the largest discrepancy allowed, in either direction
   configured: Stamp,              // the latest change by a supervisor
   is_carried_over: Bool = false,  // whether `opening_stock` is the last shift's closing dip
+  tolerance_set: Stamp? = none,   // Only a tolerance that an older release saved has none.
 }
 
 pub type Kind = delivery | dose | dip

@@ -157,6 +157,10 @@ pub State is saved_state.Stored {
       tx.keeps_rule("a tank's history is true, and never changes", change.tank_history_is_true())
     proved require kept_true_history
 
+    kept_tolerance_signed =
+      tx.keeps_rule("a tolerance names who set it", change.tolerances_are_signed())
+    proved require kept_tolerance_signed
+
     // The proofs of these two need facts about rows that the change doesn't read.
     entries_go_last = change.new_entries_go_last()
     tx.guard_rule("a new entry goes after the others of its shift", entries_go_last)

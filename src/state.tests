@@ -21,7 +21,8 @@ fn false_stamps(who: Str) -> List<Stamp> {
 }
 
 fn new_tank() -> Tank {
-  Tank { chemical: "Alum", opening_stock: 100, tolerance: 2, configured: stamp("sam") }
+  configured = stamp("sam")
+  Tank { chemical: "Alum", opening_stock: 100, tolerance: 2, configured, tolerance_set: configured }
 }
 
 fn State.overwrite_tank(edit self, make_edit: fn(edit Tank)) {
@@ -411,4 +412,21 @@ test "a tank's history is true, and never changes" {
   expect broken_rule(before, "sam", s => s.tank_history.remove(("alum", 1))) == rule
   expect broken_rule(before, "sam", s => s.tank_history.put(("alum", 1), latest)) == rule
   expect broken_rule(before, "sam", s => s.tank_history.put(("alum", 2), new_tank())) == rule
+}
+
+test "a tolerance names who set it" {
+  rule = "a tolerance names who set it"
+  unsigned = Tank { ..new_tank(), tolerance_set: none }
+  for tank in false_stamps("sam").map(it => Tank { ..unsigned, tolerance_set: it }) + [unsigned] {
+    expect broken_rule(with_tank(), "sam", s => s.tanks.insert("hypo", tank)) == rule
+
+    // The name changes when the tolerance does, and only then.
+    var before = State {}
+    before.tanks.insert("alum", tank)
+    expect broken_rule(before, "sam", s => s.edit_tank(it => it.opening_stock = 5)) is none
+    expect broken_rule(before, "sam", s => s.edit_tank(it => it.tolerance = 9)) == rule
+    expect broken_rule(before, "sam", s => s.edit_tank(it => it = new_tank())) == rule
+    widened = Tank { ..new_tank(), tolerance: 9 }
+    expect broken_rule(before, "sam", s => s.edit_tank(it => it = widened)) is none
+  }
 }
