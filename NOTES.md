@@ -23,6 +23,7 @@
 ## Other rules
 - A handover can be offered while the figures don't match. It's accepting it that's refused.
 - The tolerance that counts is the one at the moment of acceptance. A supervisor can change it while a handover is on offer. The shift keeps the tank as it was at that moment, and earlier versions are in the tank's history.
+- A tank's `configured` names its latest change of either figure, and `tolerance_set` whoever gave the tolerance its value. A tolerance that was saved before that field was added doesn't have it.
 - A tank that's set up during a shift, even one that's on offer, needs a closing dip in that shift.
 - A tank's name is 1 to 40 lowercase letters, digits or hyphens. Neither its name nor its chemical can be changed.
 - A handover has to be offered to a name in `TOKENS`, other than the shift's operator and whoever offers it.

@@ -57,11 +57,13 @@ fn add(caller: Staff<Text>, request: Request, new: NewTank) -> Response {
       fail error.conflict("A plant has at most {max_tanks} tanks.", code: "too_many_tanks")
     }
 
+    stamp = Stamp { by: tx.user_id, at: tx.now }
     tank = Tank {
       chemical: new.chemical,
       opening_stock: new.opening_stock,
       tolerance: new.tolerance,
-      configured: Stamp { by: tx.user_id, at: tx.now },
+      configured: stamp,
+      tolerance_set: stamp,
     }
 
     state.tanks.insert(new.name, tank)
@@ -79,8 +81,13 @@ fn change(caller: Staff<Text>, request: Request, name: Str, wanted: TankChange) 
 
   database.write(request, caller, (state, tx) => {
     was = error.found(state.tanks.get(name))
-    var tank = was
-    if wanted.tolerance is some(tolerance) { tank.tolerance = tolerance }
+    stamp = Stamp { by: tx.user_id, at: tx.now }
+    var tank = Tank { ..was, configured: stamp }
+    if wanted.tolerance is some(tolerance) and tolerance != was.tolerance {
+      tank.tolerance = tolerance
+      tank.tolerance_set = stamp
+    }
+
     if wanted.opening_stock is some(opening_stock) {
       if tank.is_carried_over {
         fail error.conflict(
@@ -94,7 +101,6 @@ fn change(caller: Staff<Text>, request: Request, name: Str, wanted: TankChange) 
       tank.opening_stock = opening_stock
     }
 
-    tank.configured = Stamp { by: tx.user_id, at: tx.now }
     state.tank_history.insert((name, state.tank_history.count_under(name) + 1), was)
     state.tanks.put(name, tank)
     http.json_of(200, view(name, tank))
