@@ -83,6 +83,13 @@ try:
         record("dip", name)
     assert record("dip", TANKS[0], 409)["error"] == "shift_full"
 
+    # Voiding one of those dips would make room for another, and so on without end.
+    for who in ["ann", "sam"]:
+        refusal = call(who, "POST", "/shifts/1/entries/10001/void", {"reason": "Misread"}, 409)
+        assert refusal["error"] == "shift_full"
+    assert record("dip", TANKS[0], 409)["error"] == "shift_full"
+    call("ann", "POST", "/shifts/1/entries/10001/correct", {"litres": MOST_LITRES, "reason": "Misread"})
+
     call("ann", "POST", "/shifts/1/handovers", {"to": "bo"}, 201)
     began = time.monotonic()
     accepted = call("bo", "POST", "/shifts/1/handovers/1/accept", key="accept")
