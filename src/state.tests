@@ -1,5 +1,7 @@
 // These tests break each rule in `State.rules` on purpose. The routes never do, so nothing else
 // would notice if a rule were weakened or removed.
+import ./entries { NewCorrection, NewEntry, NewVoiding }
+import ./handover
 import ./people { operator_role, supervisor_role }
 import ./records { Correction, Kind, Voiding, Volume }
 import ./shifts { Acceptance, Offer, Stage }
@@ -429,4 +431,61 @@ test "a tolerance names who set it" {
     widened = Tank { ..new_tank(), tolerance: 9 }
     expect broken_rule(before, "sam", s => s.edit_tank(it => it = widened)) is none
   }
+}
+
+// ## A full shift
+// Working out a shift's figures takes memory for each of its entries. So one that could grow
+// without end would at last be too large to hand over, and no later shift could start.
+
+type Caller = ann | cy | sam
+type TankId = alum | hypo
+type Amount = Volume where it <= 1_000
+type NearLimit = Int where 9_999 <= it <= 10_003
+
+type Request = enter(TankId, Kind, Amount) | correct(NearLimit, Amount) | void(NearLimit)
+type Requests = [(Caller, Request); 16]
+
+fn Caller.tx(self) -> Tx {
+  role = if self is :sam { supervisor_role } else { operator_role }
+  saved_state.fake_tx(@name, Moment.epoch(), role)
+}
+
+// Sends a request to shift 1, which may refuse it.
+fn State.send(edit self, by: Caller, request: Request) {
+  tx = by.tx()
+  match request {
+    :enter(tank, kind, litres) => {
+      new = NewEntry { kind, tank: tank.name, litres }
+      _ = entries.record(edit self, tx, 1, new) catch _ {}
+    }
+    :correct(number, litres) => {
+      new = NewCorrection { litres, reason: "Misread" }
+      entries.correct(edit self, tx, 1, number, new) catch _ {}
+    }
+    :void(number) => {
+      entries.void(edit self, tx, 1, number, NewVoiding { reason: "Twice" }) catch _ {}
+    }
+  }
+}
+
+test "a shift always stays within its limit, and can be handed over" (requests: Requests) {
+  set_time_limit(120s)
+  var state = State {}
+  for tank in TankId.all {
+    state.tanks.insert(tank.name, Tank { ..new_tank(), tolerance: 1_000_000_000 })
+  }
+
+  state.start_next_shift("ann", Moment.epoch())
+  for _ in 0..9_999 { state.record(:dose, 0) }
+
+  // After each request, Ann enters any closing dips that the shift lacks.
+  for (by, request) in requests {
+    state.send(by, request)
+    for tank in TankId.all { state.send(:ann, :enter(tank, :dip, 100)) }
+    expect state.entries.count_under(1) <= 10_000 + TankId.all.size
+  }
+
+  offer = handover.offer(edit state, Caller.ann.tx(), 1, "cy", "")
+  handover.accept(edit state, Caller.cy.tx(), 1, offer.number)
+  expect state.current_shift == 2
 }
