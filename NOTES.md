@@ -33,5 +33,5 @@
 - Entries count in the order that they arrive, and get the server's time. So after entering a forgotten delivery or dose, enter the dip again.
 - A correction changes only an entry's volume, and doesn't move it. For the wrong tank or kind, void the entry and make another. Voiding is final, and if it's a dip, the tank's entry before it becomes the last.
 - A plant has at most 200 tanks, and an entry at most 10 corrections. A note or a reason has at most 500 bytes, and a chemical 100.
-- A shift takes 10,000 entries. After that it takes only the closing dips that it lacks, so it can still be handed over.
+- A shift takes 10,000 entries. After that it takes only the closing dips that it lacks, so it can still be handed over. Those dips can be corrected, but not voided.
 - The server doesn't start unless `SUPERVISORS` has at least one name, and all of its names are in `TOKENS`.

@@ -123,9 +123,18 @@ pub fn void(edit state: State, tx: Tx, shift: Int, number: Int, new: NewVoiding)
       and (old state).entries.row((shift, number)) == Entry { ..entry, voided: none }
   }
 
-  claim succeeds == may_amend(old state, tx, shift, number)
+  claim succeeds == (may_amend(old state, tx, shift, number) and number <= 10_000)
 
   var entry = entry_to_amend(state, tx, shift, number)
+
+  // This is a dip that a full shift lacked. Voiding it would make room for another, without end.
+  if number > max_entries {
+    fail error.conflict(
+      "This shift is full, so this dip can only be corrected.",
+      code: "shift_full",
+    )
+  }
+
   entry.voided = Voiding { reason: new.reason, recorded: Stamp { by: tx.user_id, at: tx.now } }
   state.entries.put((shift, number), entry)
 }
