@@ -2,9 +2,11 @@
 
 ## Open questions
 - **What should happen when the figures really don't match, as after a leak?** The spec gives no override, so there's none. A supervisor has to widen that tank's tolerance, and narrow it again afterward. The accepted shift shows the discrepancy, the tolerance and who set it.
-- **Which dip is the closing one?** The spec doesn't say. It's the tank's last dip in the shift, and only if no delivery or dose was recorded for that tank after it.
-- **May a supervisor work a shift?** The spec doesn't say. Here they may do all that an operator does, so one could widen a tolerance and then accept someone else's handover.
-- **Can a tank be taken out of service?** The spec doesn't ask for that, and it would be a way round the check. So every tank needs a dip in every shift, even an empty one.
+- **Which dip is the closing one?** The spec doesn't say. It's the tank's last dip in the shift, and only if no delivery or dose was recorded for that tank after it. So a dip from the start of the shift closes an idle tank, even if it has leaked since. The alternative is to require a dip from shortly before the offer.
+- **May a supervisor work a shift?** The spec doesn't say. Here they may do all that an operator does, so one could widen a tolerance and then offer their own shift, or accept someone else's. The alternative is to require another supervisor for that.
+- **Can a tank be taken out of service?** The spec doesn't ask for that, and it would be a way round the check. So every tank needs a dip in every shift, even an empty one, or one that was set up by mistake.
+- **Should the journal keep a withdrawn offer?** Here it doesn't, so a later reviewer can't see its note, or who declined it. The alternative is to list them with the shift.
+- **Should a full shift take more deliveries and doses?** After 10,000 entries it refuses them, even if most of those are void. So if one operator fills it, the real ones go unrecorded, and a supervisor has to widen the tolerance. The alternative is a limit for each person.
 
 ## Rules that must always hold
 1. No handover is accepted unless every tank has a closing dip, and its opening stock plus deliveries minus doses is within tolerance of that dip.
@@ -13,12 +15,14 @@
 4. A shift's closing dips are the next shift's opening stock.
 5. Only a supervisor sets up a tank or changes its tolerance.
 6. Correcting a mistake never hides what was first written, or who wrote it.
-7. What the service has confirmed is never lost, and a retry with the same idempotency key gets the first reply and changes nothing.
+7. What the service has confirmed is never lost, and retrying a saved write with the same idempotency key changes nothing.
 8. Each name in the journal's record of who did something is that of the person who was signed in, and an accepted shift keeps the offer that was really accepted.
 9. An entry is saved with the tank, kind and volume that were sent, after all the others of its shift.
 10. A handover leaves exactly one shift that isn't accepted, with no entries, under the person who accepted.
 11. Only its author, the shift's operator or a supervisor corrects or voids an entry.
 12. Only its operator or a supervisor offers a shift, and only they or the incoming operator withdraw the offer.
+13. An accepted shift shows who set each tolerance.
+14. No shift grows too large to be handed over.
 
 ## Other rules
 - A handover can be offered while the figures don't match. It's accepting it that's refused.
@@ -34,4 +38,5 @@
 - A correction changes only an entry's volume, and doesn't move it. For the wrong tank or kind, void the entry and make another. Voiding is final, and if it's a dip, the tank's entry before it becomes the last.
 - A plant has at most 200 tanks, and an entry at most 10 corrections. A note or a reason has at most 500 bytes, and a chemical 100.
 - A shift takes 10,000 entries. After that it takes only the closing dips that it lacks, so it can still be handed over. Those dips can be corrected, but not voided.
+- A retry of a saved write gets the first reply, unless its sender has since lost their token, or the supervisor's role that the route needs. A retry of a refused write is tried afresh, and may then succeed.
 - The server doesn't start unless `SUPERVISORS` has at least one name, and all of its names are in `TOKENS`.
