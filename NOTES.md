@@ -1,15 +1,10 @@
 # Notes
 
 ## Open questions
-- **What should happen when the figures really don't match, as after a leak?** The spec gives no override, so there's none. A supervisor has to widen that tank's tolerance, and narrow it again afterward. The accepted shift shows the discrepancy, the tolerance and who set it.
-- **Which dip is the closing one?** The spec doesn't say. It's the tank's last dip in the shift, and only if no delivery or dose was recorded for that tank after it. So a dip from the start of the shift closes an idle tank, even if it has leaked since. The alternative is to require a dip from shortly before the offer.
-- **May a supervisor work a shift?** The spec doesn't say. Here they may do all that an operator does, so one could widen a tolerance and then offer their own shift, or accept someone else's. The alternative is to require another supervisor for that.
-- **Can a tank be taken out of service?** The spec doesn't ask for that, and it would be a way round the check. So every tank needs a dip in every shift, even an empty one, or one that was set up by mistake.
-- **Should the journal keep a withdrawn offer?** Here it doesn't, so a later reviewer can't see its note, or who declined it. The alternative is to list them with the shift.
-- **Should a full shift take more deliveries and doses?** After 10,000 entries it refuses them, even if most of those are void. So if one operator fills it, the real ones go unrecorded, and a supervisor has to widen the tolerance. The alternative is a limit for each person.
+- **What should an account cover if the server's clock was set back?** A shift that was accepted outside the period can then lie between two that were accepted inside it, and the account wouldn't add up without it. So an account covers every shift from the first that was accepted in the period to the last, and such a shift can be in two months' accounts. The alternative is to refuse that period.
 
 ## Rules that must always hold
-1. No handover is accepted unless every tank has a closing dip, and its opening stock plus deliveries minus doses is within tolerance of that dip.
+1. No handover is accepted unless every tank has a closing dip, and its opening stock plus deliveries, minus doses and approved losses, is within tolerance of that dip.
 2. Nobody accepts their own handover.
 3. Once a shift is accepted, it and its entries never change.
 4. A shift's closing dips are the next shift's opening stock.
@@ -23,8 +18,20 @@
 12. Only its operator or a supervisor offers a shift, and only they or the incoming operator withdraw the offer.
 13. An accepted shift shows who set each tolerance.
 14. No shift grows too large to be handed over.
+15. A loss says what happened.
+16. A loss counts only in its own shift, and only while its present volume is approved by a supervisor who neither recorded nor corrected it. Any correction cancels the approval.
+17. No approval is ever hidden.
+18. Every account adds up, for each tank: `opening_stock` + `delivered` − `dosed` − `lost` + `unexplained` = `closing_stock`.
 
 ## Other rules
+- A closing dip needn't be recent. One from the start of a shift closes a tank that has had no entry since.
+- One supervisor may widen a tolerance, and then offer or accept the shift.
+- A tank can't be taken out of service, so it needs a dip in every shift, even if it's empty or was set up by mistake.
+- A loss that isn't approved doesn't itself stop a handover. Once its shift is accepted, it can never be approved.
+- An approval stands if its supervisor later loses that role.
+- If several refusals fit an approval, it gets the first of `forbidden`, `handover_pending` or `shift_accepted`, `not_a_loss`, `entry_void`, `own_loss`, `already_approved` and `loss_changed`.
+- Only a loss shows `is_approved` and `approvals`.
+- An empty `since` or `until` is a bad time.
 - A handover can be offered while the figures don't match. It's accepting it that's refused.
 - The tolerance that counts is the one at the moment of acceptance. A supervisor can change it while a handover is on offer. The shift keeps the tank as it was at that moment, and earlier versions are in the tank's history.
 - A tank's `configured` names its latest change of either figure, and `tolerance_set` whoever gave the tolerance its value. A tolerance that was saved before that field was added doesn't have it.
@@ -34,9 +41,9 @@
 - An offer stands if the incoming operator is taken out of `TOKENS`, so it has to be withdrawn.
 - A withdrawn offer isn't kept in the journal, and can't be accepted. The next offer gets the next number.
 - A dose is recorded even if the journal says that the tank doesn't hold that much, since a delivery may be entered late.
-- Entries count in the order that they arrive, and get the server's time. So after entering a forgotten delivery or dose, enter the dip again.
+- Entries count in the order that they arrive, and get the server's time. So after entering a forgotten delivery, dose or loss, enter the dip again.
 - A correction changes only an entry's volume, and doesn't move it. For the wrong tank or kind, void the entry and make another. Voiding is final, and if it's a dip, the tank's entry before it becomes the last.
 - A plant has at most 200 tanks, and an entry at most 10 corrections. A note or a reason has at most 500 bytes, and a chemical 100.
-- A shift takes 10,000 entries. After that it takes only the closing dips that it lacks, so it can still be handed over. Those dips can be corrected, but not voided.
+- A shift takes 10,000 entries, counting those that are void. After that it takes only the closing dips that it lacks, so it can still be handed over. Those dips can be corrected, but not voided.
 - A retry of a saved write gets the first reply, unless its sender has since lost their token, or the supervisor's role that the route needs. A retry of a refused write is tried afresh, and may then succeed.
 - The server doesn't start unless `SUPERVISORS` has at least one name, and all of its names are in `TOKENS`.
