@@ -165,6 +165,15 @@ pub fn Change.entries_name_tanks(self) -> Bool {
   )
 }
 
+// ## Losses
+
+pub fn Change.losses_have_notes(self) -> Bool {
+  @after.entries.all_changes(@before.entries, (_, old_entry, new_entry) => {
+    entry = new_entry else return true
+    old_entry is not none or entry.kind is not :loss or not entry.note.is_blank()
+  })
+}
+
 // ## Shifts and their handovers
 
 pub fn Change.accepted_shifts_are_final(self) -> Bool {

@@ -12,6 +12,8 @@ const max_entries = 10_000  // in one shift
 const max_corrections = 10  // An entry that has this many can still be voided, and made again.
 
 pub data NewEntry is Json { kind: Kind, tank: TankName, litres: Volume, note: Note = "" }
+  where kind is not :loss or not note.is_blank(), "needs a note that says what happened"
+
 pub data NewCorrection is Json { litres: Volume, reason: Reason }
 pub data NewVoiding is Json { reason: Reason }
 

@@ -1,6 +1,6 @@
-// The routes for a shift's deliveries, doses and dips. Each names its shift, so an entry that
-// arrives after a handover is refused, and doesn't land in the next shift. entries.stet has the
-// decisions.
+// The routes for a shift's deliveries, doses, dips and losses. Each names its shift, so an entry
+// that arrives after a handover is refused, and doesn't land in the next shift. entries.stet has
+// the decisions.
 import error
 import format
 import json { Json }

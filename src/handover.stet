@@ -100,7 +100,7 @@ pub fn accept(edit state: State, tx: Tx, number: Int, offer_number: Int) {
   balances = state.current_balances()
   if balances.any(balance => balance.verdict() is :no_closing_dip) {
     fail error.conflict(
-      "Every tank needs a dip after its last delivery or dose.",
+      "Every tank needs a dip after its last delivery, dose or loss.",
       code: "no_closing_dip",
     )
   }

@@ -55,6 +55,12 @@ pub fn record(kind: Str, litres: Str, tank: Str = "alum") {
   expect ann.post("/shifts/{shift}/entries", entry_json(kind, litres, tank)).status() == 201
 }
 
+pub fn loss_json(litres: Str, tank: Str = "alum", note: Str = "Split hose") -> Text {
+  """
+    \{"kind":"loss","tank":"{tank}","litres":{litres},"note":{json.quote(note)}}
+    """
+}
+
 pub const correction_json = `{"litres":12,"reason":"Misread the meter"}`
 pub const voiding_json = `{"reason":"Entered twice"}`
 

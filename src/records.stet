@@ -25,7 +25,7 @@ pub data Tank is Json {
   tolerance_set: Stamp? = none,   // Only a tolerance that an older release saved has none.
 }
 
-pub type Kind = delivery | dose | dip
+pub type Kind = delivery | dose | dip | loss
 pub type Note = Text where it.size <= 500, "must be at most 500 bytes"
 pub type Reason = Text where not it.is_blank() and it.size <= 500, "must be 1 to 500 bytes of text"
 

@@ -161,6 +161,9 @@ pub State is saved_state.Stored {
       tx.keeps_rule("a tolerance names who set it", change.tolerances_are_signed())
     proved require kept_tolerance_signed
 
+    kept_loss_notes = tx.keeps_rule("a loss says what happened", change.losses_have_notes())
+    proved require kept_loss_notes
+
     // The proofs of these two need facts about rows that the change doesn't read.
     entries_go_last = change.new_entries_go_last()
     tx.guard_rule("a new entry goes after the others of its shift", entries_go_last)

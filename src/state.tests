@@ -3,7 +3,7 @@
 import ./entries { NewCorrection, NewEntry, NewVoiding }
 import ./handover
 import ./people { operator_role, supervisor_role }
-import ./records { Correction, Kind, Voiding, Volume }
+import ./records { Correction, Kind, Note, Voiding, Volume }
 import ./shifts { Acceptance, Offer, Stage }
 
 // Returns the name of the rule that this edit breaks when `who` makes it, or none if it's allowed.
@@ -433,6 +433,26 @@ test "a tolerance names who set it" {
   }
 }
 
+// ## Losses
+
+// Returns a State in which `by` has recorded a loss of 10 litres, as shift 1's only entry.
+fn with_loss(by: Str = "ann") -> State {
+  var state = with_dose()
+  state.entries.put((1, 1), new_loss(by))
+  state
+}
+
+fn new_loss(by: Str = "ann", note: Note = "Split hose") -> Entry {
+  Entry { kind: :loss, tank: "alum", original_litres: 10, note, recorded: stamp(by) }
+}
+
+test "a loss says what happened" {
+  blank = new_loss(note: each("", " "))
+  expect broken_rule(with_loss(), "ann", s => s.entries.insert((1, 2), new_loss())) is none
+  expect broken_rule(with_loss(), "ann", s => s.entries.insert((1, 2), blank))
+    == "a loss says what happened"
+}
+
 // ## A full shift
 // Working out a shift's figures takes memory for each of its entries. So one that could grow
 // without end would at last be too large to hand over, and no later shift could start.
@@ -455,7 +475,7 @@ fn State.send(edit self, by: Caller, request: Request) {
   tx = by.tx()
   match request {
     :enter(tank, kind, litres) => {
-      new = NewEntry { kind, tank: tank.name, litres }
+      new = NewEntry { kind, tank: tank.name, litres, note: "As found" }
       _ = entries.record(edit self, tx, 1, new) catch _ {}
     }
     :correct(number, litres) => {

@@ -18,7 +18,7 @@ pub fn balance(name: Str, tank: Tank, entries: [Entry]) -> Balance {
     match entry.kind {
       :delivery => delivered += entry.litres()
       :dose => dosed += entry.litres()
-      :dip => {}
+      :dip | :loss => {}
     }
 
     // Once stock has moved, an earlier dip no longer says what's left.

@@ -29,10 +29,11 @@ test "fractions add up exactly" {
     == :balanced
 }
 
-test "the closing dip is the last one, with no delivery or dose after it" {
+test "the closing dip is the last one, with no delivery, dose or loss after it" {
   expect verdict([]) == :no_closing_dip
   expect verdict([entry(:dip, 100), entry(:dose, 1)]) == :no_closing_dip
   expect verdict([entry(:dip, 100), entry(:delivery, 1)]) == :no_closing_dip
+  expect verdict([entry(:dip, 100), entry(:loss, 1)]) == :no_closing_dip
   expect verdict([entry(:dip, 100), entry(:dip, 50)]) == :out_of_tolerance
   expect verdict([entry(:dip, 50), entry(:dip, 100)]) == :balanced
 }
@@ -41,6 +42,7 @@ test "voided entries and other tanks' entries count for nothing" {
   expect verdict([voided(:dip, 100), entry(:dip, 100, "hypo")]) == :no_closing_dip
   expect verdict([entry(:dip, 100), voided(:dose, 9), entry(:dose, 9, "hypo")]) == :balanced
   expect verdict([entry(:dip, 100), voided(:dip, 9)]) == :balanced
+  expect verdict([entry(:dip, 100), voided(:loss, 9)]) == :balanced
 }
 
 test "the latest correction counts" {
