@@ -2,7 +2,7 @@
 // and don't call its checks, so that one slip can't be in both. They read only the rows that
 // changed, so they stay cheap as the journal grows.
 import ./people { supervisor_role }
-import ./records { Entry, Stamp, Tank }
+import ./records { Approval, Entry, Stamp, Tank }
 import ./shifts { Shift }
 import ./state { State }
 
@@ -95,13 +95,16 @@ pub fn Change.entries_are_only_added_to(self) -> Bool {
   })
 }
 
-// Returns whether `entry` still has all that `was` had.
+// Returns whether `entry` still has all that `was` had. The rules under Losses say when
+// `is_approved` may change.
 fn only_adds_to(was: Entry, entry: Entry) -> Bool {
   was.voided is none
     and Entry {
       ..entry,
       corrections: entry.corrections.first_items(was.corrections.size),
       voided: none,
+      approvals: entry.approvals.first_items(was.approvals.size),
+      is_approved: was.is_approved,
     } == was
 }
 
@@ -172,6 +175,36 @@ pub fn Change.losses_have_notes(self) -> Bool {
     entry = new_entry else return true
     old_entry is not none or entry.kind is not :loss or not entry.note.is_blank()
   })
+}
+
+// An entry that changes is left approved only if that change gave it an approval. So a correction
+// cancels one, whatever its volume.
+pub fn Change.only_supervisor_approves(self) -> Bool {
+  @after.entries.all_changes(@before.entries, (_, old_entry, new_entry) => {
+    entry = new_entry else return true
+    earlier = old_entry?.approvals.size else 0
+    if entry.approvals.size == earlier { return not entry.is_approved }
+    @is_by_supervisor()
+      and entry.is_approved
+      and entry.approvals.size == earlier + 1
+      and entry.approvals[earlier].recorded == @stamp
+  })
+}
+
+// The harm to rule out is one person writing off stock alone, or more of it than was approved.
+pub fn Change.approvals_are_independent(self) -> Bool {
+  @after.entries.all_changes(@before.entries, (_, _, new_entry) => {
+    entry = new_entry else return true
+    not entry.is_approved or (entry.approvals.last() is some(last) and vouches_for(last, entry))
+  })
+}
+
+fn vouches_for(approval: Approval, entry: Entry) -> Bool {
+  entry.kind is :loss
+    and entry.voided is none
+    and approval.litres == entry.litres()
+    and approval.recorded.by != entry.recorded.by
+    and entry.corrections.all(correction => correction.recorded.by != approval.recorded.by)
 }
 
 // ## Shifts and their handovers

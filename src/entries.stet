@@ -1,10 +1,13 @@
-// Records, corrects and voids entries. `State.rules` stops a bad change, but it can't see what was
-// asked for. So the claims here say that just that is saved, and that a good request isn't refused.
+// Records, corrects and voids entries, and approves losses. `State.rules` stops a bad change, but
+// it can't see what was asked for. So the claims here say that just that is saved, and that a good
+// request isn't refused.
 import error
 import json { Json }
 import server/saved_state { Tx }
 import ./people { supervisor_role }
-import ./records { Correction, Entry, Kind, Note, Reason, Stamp, TankName, Voiding, Volume }
+import ./records {
+  Approval, Correction, Entry, Kind, Note, Reason, Stamp, TankName, Voiding, Volume,
+}
 import ./state { State }
 import ./stock
 
@@ -16,6 +19,7 @@ pub data NewEntry is Json { kind: Kind, tank: TankName, litres: Volume, note: No
 
 pub data NewCorrection is Json { litres: Volume, reason: Reason }
 pub data NewVoiding is Json { reason: Reason }
+pub data NewApproval is Json { litres: Volume }
 
 // A full shift still takes the dips that it lacks, or it could never be handed over.
 fn is_needed_dip(state: State, new: NewEntry) -> Bool {
@@ -72,6 +76,8 @@ pub fn record(edit state: State, tx: Tx, shift: Int, new: NewEntry) -> Int {
   number
 }
 
+fn entry_void() -> error.Error { error.conflict("That entry is void.", code: "entry_void") }
+
 // Returns an entry, or fails if the caller can't correct or void it.
 fn entry_to_amend(state: State, tx: Tx, shift: Int, number: Int) -> Entry {
   operator = state.open_shift(shift).operator
@@ -83,9 +89,7 @@ fn entry_to_amend(state: State, tx: Tx, shift: Int, number: Int) -> Entry {
     )
   }
 
-  if entry.voided is not none {
-    fail error.conflict("That entry is void.", code: "entry_void")
-  }
+  if entry.voided is not none { fail entry_void() }
 
   entry
 }
@@ -99,6 +103,7 @@ pub fn correct(edit state: State, tx: Tx, shift: Int, number: Int, new: NewCorre
       and entry.corrections.last()?.reason == new.reason
       and entry.litres() == new.litres
       and entry.voided is none
+      and not entry.is_approved
   }
 
   claim if may_amend(old state, tx, shift, number)
@@ -114,6 +119,7 @@ pub fn correct(edit state: State, tx: Tx, shift: Int, number: Int, new: NewCorre
 
   recorded = Stamp { by: tx.user_id, at: tx.now }
   entry.corrections.push(Correction { litres: new.litres, reason: new.reason, recorded })
+  entry.is_approved = false
   state.entries.put((shift, number), entry)
 }
 
@@ -122,7 +128,8 @@ pub fn void(edit state: State, tx: Tx, shift: Int, number: Int, new: NewVoiding)
   claim if succeeds {
     state.entries.row((shift, number)) is some(entry)
       and entry.voided?.reason == new.reason
-      and (old state).entries.row((shift, number)) == Entry { ..entry, voided: none }
+      and (old state).entries.row((shift, number)) is some(was)
+      and entry == Entry { ..was, voided: entry.voided, is_approved: false }
   }
 
   claim succeeds == (may_amend(old state, tx, shift, number) and number <= 10_000)
@@ -138,6 +145,48 @@ pub fn void(edit state: State, tx: Tx, shift: Int, number: Int, new: NewVoiding)
   }
 
   entry.voided = Voiding { reason: new.reason, recorded: Stamp { by: tx.user_id, at: tx.now } }
+  entry.is_approved = false
+  state.entries.put((shift, number), entry)
+}
+
+// `new.litres` is the volume that the supervisor read, which may have been corrected since.
+pub fn approve(edit state: State, tx: Tx, shift: Int, number: Int, new: NewApproval) {
+  claim state.entries.differs_only_at((old state).entries, (shift, number))
+  claim if succeeds {
+    (old state).entries.row((shift, number)) is some(was)
+      and state.entries.row((shift, number)) is some(entry)
+      and entry.approvals.last()?.litres == new.litres
+      and entry == Entry { ..was, approvals: entry.approvals, is_approved: true }
+  }
+
+  claim succeeds == may_approve(old state, tx, shift, number, new.litres)
+
+  if tx.role < supervisor_role { fail error.forbidden() }
+  _ = state.open_shift(shift)
+  var entry = error.found(state.entries.get((shift, number)))
+  if entry.kind is not :loss {
+    fail error.conflict("Only a loss can be approved.", code: "not_a_loss")
+  }
+
+  if entry.voided is not none { fail entry_void() }
+  if entry.recorded.by == tx.user_id or entry.corrections.any(it => it.recorded.by == tx.user_id) {
+    fail error.forbidden(
+      "Nobody approves a loss that they recorded or corrected.",
+      code: "own_loss",
+    )
+  }
+
+  if entry.is_approved {
+    fail error.conflict("That loss is already approved.", code: "already_approved")
+  }
+
+  if entry.litres() != new.litres {
+    fail error.conflict("That isn't the loss's present volume.", code: "loss_changed")
+  }
+
+  recorded = Stamp { by: tx.user_id, at: tx.now }
+  entry.approvals.push(Approval { litres: new.litres, recorded })
+  entry.is_approved = true
   state.entries.put((shift, number), entry)
 }
 
@@ -150,6 +199,8 @@ spec fn is_as_sent(entry: Entry, new: NewEntry) -> Bool {
     and entry.note == new.note
     and entry.corrections.is_empty()
     and entry.voided is none
+    and entry.approvals.is_empty()
+    and not entry.is_approved
 }
 
 spec fn is_open(state: State, shift: Int) -> Bool { state.shifts.row(shift)?.stage == :open }
@@ -161,6 +212,18 @@ spec fn may_amend(state: State, tx: Tx, shift: Int, number: Int) -> Bool {
     and (entry.recorded.by == tx.user_id
       or state.shifts.row(shift)?.operator == tx.user_id
       or tx.role >= supervisor_role)
+}
+
+spec fn may_approve(state: State, tx: Tx, shift: Int, number: Int, litres: Volume) -> Bool {
+  entry = state.entries.row((shift, number)) else return false
+  is_open(state, shift)
+    and tx.role >= supervisor_role
+    and entry.kind is :loss
+    and entry.voided is none
+    and not entry.is_approved
+    and entry.litres() == litres
+    and entry.recorded.by != tx.user_id
+    and every correction in entry.corrections { correction.recorded.by != tx.user_id }
 }
 
 // A walk's `values` don't say whose they are, so this goes by way of `to_list`. Either one panics

@@ -4,11 +4,11 @@
 import error
 import format
 import json { Json }
-import server/http { Created, Reply, Request, Response, SignedIn }
+import server/http { Created, Reply, Request, Response, SignedIn, Staff }
 import server/verbs { Verbs }
-import ./entries { NewCorrection, NewEntry, NewVoiding }
+import ./entries { NewApproval, NewCorrection, NewEntry, NewVoiding }
 import ./paging { WantedPage }
-import ./records { Entry, Volume }
+import ./records { Approval, Entry, Volume }
 import ./state { database, State }
 
 pub fn add_routes(edit router: http.Router<Text>) {
@@ -16,12 +16,21 @@ pub fn add_routes(edit router: http.Router<Text>) {
   router.write("POST /shifts/:shift/entries", add)
   router.write("POST /shifts/:shift/entries/:number/correct", correct)
   router.write("POST /shifts/:shift/entries/:number/void", void)
+  router.write("POST /shifts/:shift/entries/:number/approve", approve)
 }
 
-data EntryView is Json { number: Int, litres: Volume, entry: format.Flat<Entry> }
+data EntryView is Json {
+  number: Int,
+  litres: Volume,
+  entry: format.Flat<Entry>,
+  is_approved: Bool? = none,
+  approvals: List<Approval>? = none,
+}
 
 fn view(number: Int, entry: Entry) -> EntryView {
-  EntryView { number, litres: entry.litres(), entry: format.Flat(entry) }
+  base = EntryView { number, litres: entry.litres(), entry: format.Flat(entry) }
+  if entry.kind is not :loss { return base }
+  EntryView { ..base, is_approved: entry.is_approved, approvals: entry.approvals }
 }
 
 fn saved_view(state: State, shift: Int, number: Int) -> EntryView {
@@ -75,6 +84,21 @@ fn void(
     claim entries.void(_, _, shift, number, new) called and entries.void.calls.size == 1
 
     entries.void(edit state, tx, shift, number, new)
+    http.json_of(200, saved_view(state, shift, number))
+  })
+}
+
+fn approve(
+  caller: Staff<Text>,
+  request: Request,
+  shift: Int,
+  number: Int,
+  new: NewApproval,
+) -> Response {
+  database.write(request, caller, (state, tx) => {
+    claim entries.approve(_, _, shift, number, new) called and entries.approve.calls.size == 1
+
+    entries.approve(edit state, tx, shift, number, new)
     http.json_of(200, saved_view(state, shift, number))
   })
 }

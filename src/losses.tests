@@ -1,6 +1,10 @@
 // Recording a loss, and approving it.
-import server/scenarios
-import ./plant { entry_json, loss_json, person, record, voiding_json, with_first_shift }
+import tasks
+import server/scenarios { anonymous, start }
+import ./plant {
+  approve, correction_json, entry_json, loss_json, person, record, refusal, voiding_json,
+  with_first_shift,
+}
 
 with scenarios
 
@@ -34,5 +38,85 @@ test "a tank needs a dip after a loss, unless that's void" {
 
     expect ann.post("/shifts/1/entries/2/void", voiding_json).status() == 200
     expect ann.get("/shifts/1").text_at("tanks.0.verdict") == "balanced"
+  })
+}
+
+test "a supervisor approves a loss at its present volume, in an open shift" {
+  with_first_shift(() => {
+    record_loss()
+    record("dip", "100")
+    expect anonymous().post("/shifts/1/entries/1/approve", `{"litres":10}`).status() == 401
+    expect person("sam").post("/shifts/1/entries/1/approve", "\{}").status() == 400
+    expect refusal(approve("bo", 1, "10")) == "403 forbidden"
+    expect approve("sam", 3, "10").status() == 404
+    expect approve("sam", 1, "10", shift: 2).status() == 404
+    expect refusal(approve("sam", 2, "100")) == "409 not_a_loss"
+    expect refusal(approve("sam", 1, "10.001")) == "409 loss_changed"
+    expect plant.offer("ann", to: "bo").status() == 201
+    expect refusal(approve("sam", 1, "10")) == "409 handover_pending"
+    expect plant.withdraw("ann").status() == 204
+
+    approved = approve("sam", 1, "10")
+    expect approved.status() == 200 and approved.json_at("is_approved") == "true"
+    expect approved.json_at("approvals.0.litres") == "10.000"
+    expect approved.text_at("approvals.0.recorded.by") == "sam"
+    expect refusal(approve("sue", 1, "10")) == "409 already_approved"
+    expect person("cy").get("/shifts/1").json_at("tanks.0.closing_dip") == "100.000"
+  })
+}
+
+test "nobody approves a loss that they recorded, or have ever corrected" {
+  with_first_shift(() => {
+    record_loss(by: "sam")
+    expect refusal(approve("sam", 1, "10")) == "403 own_loss"
+    for name in ["sue", "ann"] {
+      expect person(name).post("/shifts/1/entries/1/correct", correction_json).status() == 200
+    }
+
+    expect refusal(approve(each("sam", "sue"), 1, "12")) == "403 own_loss"
+  })
+}
+
+test "any correction or voiding cancels an approval, which is still listed" {
+  with_first_shift(() => {
+    ann = person("ann")
+    record_loss()
+    expect approve("sam", 1, "10").status() == 200
+    same = ann.post("/shifts/1/entries/1/correct", `{"litres":10,"reason":"Checked"}`)
+    expect same.json_at("is_approved") == "false" and same.int_at("approvals.size") == 1
+    expect approve("sam", 1, "10").json_at("is_approved") == "true"
+
+    voided = ann.post("/shifts/1/entries/1/void", voiding_json)
+    expect voided.json_at("is_approved") == "false" and voided.int_at("approvals.size") == 2
+    expect refusal(approve("sue", 1, "10")) == "409 entry_void"
+  })
+}
+
+test "only a loss shows approvals, which outlast a restart and their supervisor's role" {
+  with_first_shift(() => {
+    ann = person("ann")
+    loss = ann.post("/shifts/1/entries", loss_json("10"))
+    expect loss.json_at("is_approved") == "false" and loss.json_at("approvals") == "[]"
+    expect not ann.post("/shifts/1/entries", entry_json("dose", "1")).body.contains("approv")
+
+    approved = approve("sam", 1, "10")
+    start(["SUPERVISORS=sue"])
+    expect ann.get("/shifts/1/entries").json_at("entries.0") == approved.body
+  })
+}
+
+test "when two approvals race a correction, the new volume is never left approved" {
+  with_first_shift(() => {
+    record_loss()
+    statuses = simulate(only: [], () => tasks.map_index(3, i => {
+      if i < 2 { return approve(["sam", "sue"][i], 1, "10").status() }
+      person("ann").post("/shifts/1/entries/1/correct", correction_json).status()
+    }))
+
+    expect statuses[2] == 200
+    expect statuses.sorted() == [200, 200, 409] or statuses.sorted() == [200, 409, 409]
+    saved = person("cy").get("/shifts/1/entries")
+    expect saved.json_at("entries.0.is_approved") == "false"
+    expect saved.int_at("entries.0.approvals.size") == statuses[..2].count(it => it == 200)
   })
 }

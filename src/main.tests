@@ -90,6 +90,11 @@ fn set_up_plant(name: Str) -> Customer {
   expect ann.post("/shifts/{shift}/entries", dose.finish()).status() == 201
   expect ann.post("/shifts/{shift}/entries/1/correct", plant.correction_json).status() == 200
   expect ann.post("/shifts/{shift}/entries/1/void", plant.voiding_json).status() == 200
+
+  // The correction leaves this loss ready to be approved again.
+  expect ann.post("/shifts/{shift}/entries", plant.loss_json("12", note: name)).status() == 201
+  expect plant.approve("sam", 2, "12", shift).status() == 200
+  expect ann.post("/shifts/{shift}/entries/2/correct", plant.correction_json).status() == 200
   record("dose", "1")
   record("dip", "90")
 

@@ -1,5 +1,5 @@
-// Helpers for the tests that run the real server, on a simulated network, disk and clock. Sam is a
-// supervisor, and Ann, Bo and Cy are operators.
+// Helpers for the tests that run the real server, on a simulated network, disk and clock. Sam and
+// Sue are supervisors, and Ann, Bo and Cy are operators.
 import json
 import server/scenarios { Reply, TestClient, as_user }
 import ./main
@@ -11,8 +11,8 @@ pub fn tokens_setting(names: [Str]) -> Text {
 }
 
 pub fn with_server(scene: fn()) {
-  tokens = tokens_setting(["sam", "ann", "bo", "cy"])
-  scenarios.run(main.main, settings: [tokens, "SUPERVISORS=sam"], scene)
+  tokens = tokens_setting(["sam", "sue", "ann", "bo", "cy"])
+  scenarios.run(main.main, settings: [tokens, "SUPERVISORS=sam,sue"], scene)
 }
 
 pub fn person(name: Str) -> TestClient {
@@ -63,6 +63,10 @@ pub fn loss_json(litres: Str, tank: Str = "alum", note: Str = "Split hose") -> T
 
 pub const correction_json = `{"litres":12,"reason":"Misread the meter"}`
 pub const voiding_json = `{"reason":"Entered twice"}`
+
+pub fn approve(by: Str, number: Int, litres: Str, shift: Int = 1) -> Reply {
+  person(by).post("/shifts/{shift}/entries/{number}/approve", "\{\"litres\":{litres}}")
+}
 
 pub fn offer(by: Str, to: Str, shift: Int = 1) -> Reply {
   person(by).post("/shifts/{shift}/handovers", json.object().put("to", to).finish())

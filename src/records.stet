@@ -1,5 +1,6 @@
 // What the journal records. These types are both stored and shown to clients.
 import json { Json }
+import server/store
 
 // Volumes are exact to the millilitre, so no rounding can decide whether a tank balances.
 pub type Litres = Decimal(3)
@@ -31,10 +32,11 @@ pub type Reason = Text where not it.is_blank() and it.size <= 500, "must be 1 to
 
 pub data Correction is Json { litres: Volume, reason: Reason, recorded: Stamp }
 pub data Voiding is Json { reason: Reason, recorded: Stamp }
+pub data Approval is Json { litres: Volume, recorded: Stamp }
 
 // A mistake is put right by adding to its entry, which keeps its place among the others. So
 // correcting a dose doesn't put it after the closing dip.
-pub data Entry is Json {
+pub data Entry {
   kind: Kind,
   tank: Text,
   original_litres: Volume,
@@ -42,7 +44,17 @@ pub data Entry is Json {
   recorded: Stamp,
   corrections: List<Correction> = [],  // oldest first
   voided: Voiding? = none,             // A voided entry counts for nothing.
+  approvals: List<Approval> = [],      // all that a loss has had, oldest first
+  is_approved: Bool = false,           // whether the last of those still stands
 }
+
+// entry_routes.stet shows these two, for a loss alone.
+pub Entry is Json {
+  skip approvals
+  skip is_approved
+}
+
+pub Entry is store.Row
 
 // Returns the entry's volume, as last corrected.
 pub fn Entry.litres(self) -> Volume {

@@ -27,6 +27,9 @@ fn whole_shift() -> List<Write> {
     Write { ..correction, body: `{"litres":10,"reason":"Misread it again"}` },
     Write { by: "bo", path: "/shifts/1/entries", body: entry_json("delivery", "5") },
     Write { by: "bo", path: "/shifts/1/entries/2/void", body: voiding_json },
+    Write { by: "bo", path: "/shifts/1/entries", body: plant.loss_json("12") },
+    Write { by: "sam", path: "/shifts/1/entries/3/approve", body: `{"litres":12}` },
+    Write { ..correction, path: "/shifts/1/entries/3/correct" },
     Write { by: "ann", path: "/shifts/1/entries", body: entry_json("dip", "90") },
     offer,
     Write { by: "bo", path: "/shifts/1/handovers/1/withdraw" },
@@ -52,7 +55,7 @@ test "a retry of any write, however late, gets the first reply and changes nothi
       journal = read_journal()
 
       // All of these take less than the day that a key lasts.
-      wait(100m)
+      wait(80m)
       power_loss()
       start([])
       for i, first in replies {
@@ -82,6 +85,15 @@ test "whatever fails, a correction is made once" {
   })
 }
 
+test "whatever fails, a loss is approved once" {
+  with_first_shift(() => {
+    expect person("ann").post("/shifts/1/entries", plant.loss_json("5")).status() == 201
+    approval = Write { by: "sam", path: "/shifts/1/entries/1/approve", body: `{"litres":5}` }
+    send_through_failures(approval, 200)
+    expect person("cy").get("/shifts/1/entries").int_at("entries.0.approvals.size") == 1
+  })
+}
+
 test "whatever fails, an offer is made once, and a retry doesn't undo its withdrawal" {
   with_first_shift(() => {
     send_through_failures(offer, 201)
@@ -105,7 +117,7 @@ test "a key is one person's, and for one request" {
 test "a retried offer gets its first reply, even if the incoming operator has left since" {
   with_first_shift(() => {
     first = offer.send()
-    start([plant.tokens_setting(["sam", "ann", "cy"])])
+    start([plant.tokens_setting(["sam", "sue", "ann", "cy"])])
     retry = offer.send()
     expect retry.status() == 201 and retry.body == first.body
 

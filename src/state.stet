@@ -164,6 +164,18 @@ pub State is saved_state.Stored {
     kept_loss_notes = tx.keeps_rule("a loss says what happened", change.losses_have_notes())
     proved require kept_loss_notes
 
+    kept_who_approves = tx.keeps_rule(
+      "only a supervisor approves a loss, and any other change cancels that",
+      change.only_supervisor_approves(),
+    )
+    proved require kept_who_approves
+
+    kept_second_person = tx.keeps_rule(
+      "an approval is of a loss's present volume, by someone who didn't write it",
+      change.approvals_are_independent(),
+    )
+    proved require kept_second_person
+
     // The proofs of these two need facts about rows that the change doesn't read.
     entries_go_last = change.new_entries_go_last()
     tx.guard_rule("a new entry goes after the others of its shift", entries_go_last)

@@ -3,7 +3,7 @@
 import ./entries { NewCorrection, NewEntry, NewVoiding }
 import ./handover
 import ./people { operator_role, supervisor_role }
-import ./records { Correction, Kind, Note, Voiding, Volume }
+import ./records { Approval, Correction, Kind, Note, Voiding, Volume }
 import ./shifts { Acceptance, Offer, Stage }
 
 // Returns the name of the rule that this edit breaks when `who` makes it, or none if it's allowed.
@@ -451,6 +451,80 @@ test "a loss says what happened" {
   expect broken_rule(with_loss(), "ann", s => s.entries.insert((1, 2), new_loss())) is none
   expect broken_rule(with_loss(), "ann", s => s.entries.insert((1, 2), blank))
     == "a loss says what happened"
+}
+
+// These do to entry 1 what an approval and a cancellation do, without any of their checks.
+fn State.force_approval(edit self, recorded: Stamp, litres: Volume = 10) {
+  @edit_dose(loss => {
+    loss.approvals.push(Approval { litres, recorded })
+    loss.is_approved = true
+  })
+}
+
+fn State.cancel_approval(edit self) { @edit_dose(loss => loss.is_approved = false) }
+
+fn with_approved_loss() -> State {
+  var state = with_loss()
+  state.force_approval(stamp("sam"))
+  state
+}
+
+test "no approval is ever hidden" {
+  rule = "an entry is only ever added to"
+  var before = with_approved_loss()
+  before.cancel_approval()
+  expect broken_rule(before, "sam", s => s.force_approval(stamp("sam"))) is none
+  expect broken_rule(before, "sam", s => s.edit_dose(it => it.approvals.clear())) == rule
+  expect broken_rule(before, "sam", s => s.edit_dose(it => it.approvals[0].litres = 9)) == rule
+  expect broken_rule(before, "sam", s => s.edit_dose(it => it.approvals[0].recorded.by = "sue"))
+    == rule
+}
+
+test "only a supervisor approves a loss, and any other change cancels that" {
+  rule = "only a supervisor approves a loss, and any other change cancels that"
+  expect broken_rule(with_loss(), "sam", s => s.force_approval(stamp("sam"))) is none
+  expect broken_rule(with_loss(by: "bo"), "ann", s => s.force_approval(stamp("ann"))) == rule
+  for forged in false_stamps("sam") {
+    expect broken_rule(with_loss(), "sam", s => s.force_approval(forged)) == rule
+    behind_a_true_one = broken_rule(with_loss(), "sam", state => {
+      state.force_approval(forged)
+      state.force_approval(stamp("sam"))
+    })
+
+    expect behind_a_true_one == rule
+  }
+
+  var before = with_approved_loss()
+  same = Correction { litres: 10, reason: "Checked", recorded: stamp("ann") }
+  expect broken_rule(before, "ann", s => s.edit_dose(it => it.corrections.push(same))) == rule
+  expect broken_rule(before, "ann", s => s.void_dose(stamp("ann"))) == rule
+
+  // Nor does an approval come back once it's cancelled.
+  before.cancel_approval()
+  expect broken_rule(before, "sam", s => s.edit_dose(it => it.is_approved = true)) == rule
+}
+
+test "an approval is of a loss's present volume, by someone who didn't write it" {
+  rule = "an approval is of a loss's present volume, by someone who didn't write it"
+  sam = stamp("sam")
+  expect broken_rule(with_dose(), "sam", s => s.force_approval(sam)) == rule
+  expect broken_rule(with_loss(by: "sam"), "sam", s => s.force_approval(sam)) == rule
+
+  var corrected = with_loss()
+  corrected.correct_dose(stamp("ann"))
+  expect broken_rule(corrected, "sam", s => s.force_approval(sam, litres: 9)) is none
+  expect broken_rule(corrected, "sam", s => s.force_approval(sam, litres: 10)) == rule
+
+  corrected.correct_dose(sam)
+  corrected.correct_dose(stamp("ann"))
+  expect broken_rule(corrected, "sam", s => s.force_approval(sam, litres: 9)) == rule
+
+  while_voiding = broken_rule(with_loss(), "sam", state => {
+    state.void_dose(sam)
+    state.force_approval(sam)
+  })
+
+  expect while_voiding == rule
 }
 
 // ## A full shift
