@@ -63,6 +63,8 @@ data BalanceView {
   expected_stock: Litres,
   closing_dip: Volume?,
   discrepancy: Litres?,
+  lost: Litres,
+  unexplained: Litres?,
   verdict: Verdict,
 }
 
@@ -77,6 +79,8 @@ fn balance_view(balance: Balance) -> BalanceView {
     expected_stock: balance.expected_stock(),
     closing_dip: balance.closing_dip,
     discrepancy: balance.discrepancy(),
+    lost: balance.lost,
+    unexplained: balance.unexplained(),
     verdict: balance.verdict(),
   }
 }

@@ -3,7 +3,14 @@ import json { Json }
 import ./records { Entry, Kind, Litres, Tank, Volume }
 
 // One tank's figures for one shift.
-pub data Balance { name: Text, tank: Tank, delivered: Litres, dosed: Litres, closing_dip: Volume? }
+pub data Balance {
+  name: Text,
+  tank: Tank,
+  delivered: Litres,
+  dosed: Litres,
+  closing_dip: Volume?,
+  lost: Litres = 0,  // the sum of its approved losses
+}
 
 pub type Verdict = balanced | no_closing_dip | out_of_tolerance
 pub Verdict is Json
@@ -12,20 +19,21 @@ pub Verdict is Json
 pub fn balance(name: Str, tank: Tank, entries: [Entry]) -> Balance {
   claim is_true_account(result, name, tank, entries)
 
-  var delivered: Litres = 0, dosed: Litres = 0, closing_dip: Volume? = none
+  var delivered: Litres = 0, dosed: Litres = 0, lost: Litres = 0, closing_dip: Volume? = none
   for entry in entries {
     if entry.tank != name or entry.voided is not none { continue }
     match entry.kind {
       :delivery => delivered += entry.litres()
       :dose => dosed += entry.litres()
-      :dip | :loss => {}
+      :loss => if entry.is_approved { lost += entry.litres() }
+      :dip => {}
     }
 
     // Once stock has moved, an earlier dip no longer says what's left.
     closing_dip = if entry.kind is :dip { entry.litres() } else { none }
   }
 
-  Balance { name, tank, delivered, dosed, closing_dip }
+  Balance { name, tank, delivered, dosed, closing_dip, lost }
 }
 
 pub fn Balance.expected_stock(self) -> Litres { @tank.opening_stock + @delivered - @dosed }
@@ -33,12 +41,15 @@ pub fn Balance.expected_stock(self) -> Litres { @tank.opening_stock + @delivered
 // This is negative if the tank holds less than the journal says.
 pub fn Balance.discrepancy(self) -> Litres? { (try @closing_dip) - @expected_stock() }
 
+// The part of the discrepancy that approved losses don't account for.
+pub fn Balance.unexplained(self) -> Litres? { (try @discrepancy()) + @lost }
+
 pub fn Balance.verdict(self) -> Verdict {
   claim (result is :balanced) == is_within_tolerance(self)
   claim (result is :no_closing_dip) == (@closing_dip is none)
 
-  discrepancy = @discrepancy() else return :no_closing_dip
-  if discrepancy.abs() <= @tank.tolerance { :balanced } else { :out_of_tolerance }
+  unexplained = @unexplained() else return :no_closing_dip
+  if unexplained.abs() <= @tank.tolerance { :balanced } else { :out_of_tolerance }
 }
 
 // ## The terms of the claims, whose volumes are in millilitres
@@ -47,6 +58,14 @@ spec fn counts_for(entry: Entry, name: Str) -> Bool { entry.tank == name and ent
 
 spec fn total(entries: [Entry], name: Str, kind: Kind) -> Int {
   entries.sum(entry => if counts_for(entry, name) and entry.kind == kind {
+    entry.litres().units
+  } else {
+    0
+  })
+}
+
+spec fn approved_losses(entries: [Entry], name: Str) -> Int {
+  entries.sum(entry => if counts_for(entry, name) and entry.kind is :loss and entry.is_approved {
     entry.litres().units
   } else {
     0
@@ -65,11 +84,13 @@ pub spec fn is_true_account(balance: Balance, name: Str, tank: Tank, entries: [E
     and balance.tank == tank
     and balance.delivered.units == total(entries, name, :delivery)
     and balance.dosed.units == total(entries, name, :dose)
+    and balance.lost.units == approved_losses(entries, name)
     and balance.closing_dip == closing_dip_of(entries, name)
 }
 
 pub spec fn is_within_tolerance(balance: Balance) -> Bool {
   dip = balance.closing_dip else return false
-  expected = balance.tank.opening_stock.units + balance.delivered.units - balance.dosed.units
+  gone = balance.dosed.units + balance.lost.units
+  expected = balance.tank.opening_stock.units + balance.delivered.units - gone
   expected - balance.tank.tolerance.units <= dip.units <= expected + balance.tank.tolerance.units
 }

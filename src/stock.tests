@@ -55,3 +55,16 @@ test "the latest correction counts" {
 test "an empty tank doesn't excuse dosing more than it held" {
   expect verdict([entry(:dose, 150), entry(:dip, 0)]) == :out_of_tolerance
 }
+
+test "only an approved loss explains a discrepancy, and too large a one makes another" {
+  loss = entry(:loss, 30)
+  approved = Entry { ..loss, is_approved: true }
+  expect verdict([loss, entry(:dip, 70)]) == :out_of_tolerance
+  expect verdict([loss, entry(:dip, 100)]) == :balanced
+  expect verdict([approved, entry(:dip, 68)]) == :balanced
+  expect verdict([approved, entry(:dip, 72)]) == :balanced
+  expect verdict([approved, entry(:dip, 67.999)]) == :out_of_tolerance
+  expect verdict([approved, entry(:dip, 100)]) == :out_of_tolerance
+  expect verdict([approved, approved, entry(:dip, 40)]) == :balanced
+  expect verdict([Entry { ..approved, tank: "hypo" }, entry(:dip, 70)]) == :out_of_tolerance
+}
