@@ -7,6 +7,7 @@ import system
 import server/config
 import server/http
 import server/saved_state
+import ./account_routes
 import ./entry_routes
 import ./handover_routes
 import ./people
@@ -22,6 +23,7 @@ fn add_routes(edit router: http.Router<Text>) {
   shift_routes.add_routes(edit router)
   entry_routes.add_routes(edit router)
   handover_routes.add_routes(edit router)
+  account_routes.add_routes(edit router)
 }
 
 pub fn main() {

@@ -79,3 +79,19 @@ pub fn withdraw(by: Str, shift: Int = 1, number: Int = 1) -> Reply {
 pub fn accept(by: Str, shift: Int = 1, number: Int = 1) -> Reply {
   person(by).post("/shifts/{shift}/handovers/{number}/accept", "")
 }
+
+const account_fields = [
+  "shifts", "opening_stock", "delivered", "dosed", "lost", "unexplained", "closing_stock",
+]
+
+// Returns an account's first and last shifts, as in "1 to 3", and then a line for each tank.
+pub fn account(query: Str = "") -> List<Text> {
+  reply = person("cy").get("/account{query}")
+  var lines: List<Text> = ["{reply.json_at("first_shift")} to {reply.json_at("last_shift")}"]
+  for i in 0..reply.int_at("tanks.size") {
+    figures = account_fields.map(field => reply.json_at("tanks.{i}.{field}"))
+    lines.push("{reply.text_at("tanks.{i}.name")} {figures.join(" ")}")
+  }
+
+  lines
+}

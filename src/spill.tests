@@ -1,6 +1,6 @@
 // Three shifts on one server, beginning with a spill. These are the owner's own cases.
-import server/scenarios { Reply, wait }
-import ./plant { approve, entry_json, loss_json, person, record, refusal }
+import server/scenarios { Reply, start, wait }
+import ./plant { account, approve, entry_json, loss_json, person, record, refusal }
 
 with scenarios
 
@@ -134,5 +134,32 @@ test "an approved loss allows a discrepancy for its own shift alone, which keeps
     expect first.json_at("tanks.0.lost") == "300.000"
     expect first.json_at("tanks.0.unexplained") == "-2.000"
     expect first.text_at("tanks.0.verdict") == "balanced"
+  })
+}
+
+test "the account adds up the accepted shifts, and is the same after a restart" {
+  after_three_shifts(() => {
+    for _ in 0..2 {
+      expect account() == [
+        "1 to 3",
+        "alum 3 1000.000 500.000 350.000 300.000 -10.000 840.000",
+        "hypo 1 400.000 0.000 30.000 20.000 1.000 351.000",
+      ]
+
+      start([])
+    }
+  })
+}
+
+test "the account covers the shifts that were accepted at or after since, and before until" {
+  after_three_shifts(() => {
+    cy = person("cy")
+    second = cy.get("/shifts/2").text_at("accepted.at")
+    third = cy.get("/shifts/3").text_at("accepted.at")
+    expect account("?since={second}&until={third}")
+      == ["2 to 2", "alum 1 998.000 0.000 100.000 0.000 -4.000 894.000"]
+    expect account("?since={second}&until={second}") == ["null to null"]
+    expect cy.get("/account?since={third}&until={second}").status() == 400
+    expect cy.get("/account?since=yesterday").status() == 400
   })
 }

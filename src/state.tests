@@ -1,9 +1,10 @@
 // These tests break each rule in `State.rules` on purpose. The routes never do, so nothing else
 // would notice if a rule were weakened or removed.
+import ./account { Period, Run }
 import ./entries { NewCorrection, NewEntry, NewVoiding }
 import ./handover
 import ./people { operator_role, supervisor_role }
-import ./records { Approval, Correction, Kind, Note, Voiding, Volume }
+import ./records { Approval, Correction, Kind, Litres, Note, Voiding, Volume }
 import ./shifts { Acceptance, Offer, Stage }
 
 // Returns the name of the rule that this edit breaks when `who` makes it, or none if it's allowed.
@@ -582,4 +583,41 @@ test "a shift always stays within its limit, and can be handed over" (requests: 
   offer = handover.offer(edit state, Caller.ann.tx(), 1, "cy", "")
   handover.accept(edit state, Caller.cy.tx(), 1, offer.number)
   expect state.current_shift == 2
+}
+
+// ## A long journal
+
+// Returns a journal of shifts that were accepted 8 hours apart, each with these figures.
+fn with_accepted_shifts(shifts: Int, balances: List<Balance>) -> State {
+  var state = State {}
+  state.start_next_shift("ann", Moment.epoch())
+  for number in 1..=shifts {
+    accepted = Stamp { by: "ann", at: Moment.epoch() + 8h * number }
+    acceptance = Acceptance { offer: new_offer(), accepted, balances }
+    expect state.shifts.update(number, shift => shift.stage = :accepted(acceptance))
+    state.start_next_shift("ann", accepted.at)
+  }
+
+  state
+}
+
+// Returns the figures of a shift that ends with the 100 litres that it began with.
+fn level_shift(name: Str, delivered: Litres) -> Balance {
+  Balance { name, tank: new_tank(), delivered, dosed: delivered - 1, lost: 0.999, closing_dip: 100 }
+}
+
+test "ten years of 20 tanks add up exactly, even to more than 64 bits" {
+  set_time_limit(120s)
+  balances = List.filled_by(20, i => level_shift("tank-{i}", delivered: 4_999_000_000_000))
+  state = with_accepted_shifts(10_959, balances)
+  expect account.shifts_covered(state, Period {}) == Run { first: 1, last: 10_959 }
+
+  tanks = account.add_up(state, Run { first: 1, last: 10_959 })
+  expect tanks.size == 20
+  for totals in tanks {
+    expect totals.shifts == 10_959 and totals.opening_stock == 100 and totals.closing_stock == 100
+    expect totals.delivered == 54_784_041_000_000_000_000
+    expect totals.dosed == 54_784_040_999_989_041_000
+    expect totals.lost == 10_948_041 and totals.unexplained == -10_959
+  }
 }

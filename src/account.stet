@@ -1,0 +1,89 @@
+// Adds up each tank's figures over the shifts that were accepted in a period.
+import ./records { Chemical, Volume }
+import ./shifts { Shift }
+import ./state { State }
+import ./stock { Balance }
+
+// It includes `since` and leaves out `until`, so one month can end where the next begins.
+pub data Period { since: Moment? = none, until: Moment? = none }
+
+// One shift's figures fit in `Litres`, but the sum of many may not.
+pub type Millilitres = i128
+
+// One tank's figures over a run of shifts.
+pub type Totals {
+  pub readonly name: Text,
+  pub readonly chemical: Chemical,
+  pub readonly shifts: Int = 0,
+  pub readonly opening_stock: Volume,
+  pub readonly delivered: Millilitres = 0,
+  pub readonly dosed: Millilitres = 0,
+  pub readonly lost: Millilitres = 0,
+  pub readonly unexplained: Millilitres = 0,
+  pub readonly closing_stock: Volume,
+}
+  // Every account adds up.
+  claim @opening_stock.units + @delivered - @dosed - @lost + @unexplained == @closing_stock.units
+
+// Returns a tank's totals as this shift begins, with nothing added yet.
+fn Totals.opening(first: Balance) -> Totals {
+  stock = first.tank.opening_stock
+  Totals {
+    name: first.name,
+    chemical: first.tank.chemical,
+    opening_stock: stock,
+    closing_stock: stock,
+  }
+}
+
+// Adds the tank's next shift, which opens with the closing dip of the one before it.
+fn Totals.add(edit self, next: Balance) {
+  require next.tank.opening_stock == @closing_stock
+
+  dip = next.closing_dip else panic("an accepted shift has a closing dip for each tank")
+  unexplained = next.unexplained() else panic("it has a closing dip")
+  @shifts += 1
+  @delivered += next.delivered.units
+  @dosed += next.dosed.units
+  @lost += next.lost.units
+  @unexplained += unexplained.units
+  @closing_stock = dip
+}
+
+fn is_accepted_in(shift: Shift, period: Period) -> Bool {
+  :accepted(acceptance) = shift.stage else return false
+  if period.since is some(since) and acceptance.accepted.at < since { return false }
+  if period.until is some(until) and acceptance.accepted.at >= until { return false }
+  true
+}
+
+// The numbers of a run of shifts.
+pub data Run { first: Int, last: Int }
+
+// Returns the run from the first shift that was accepted in the period to the last. If the clock
+// was set back, one between them may have a time outside it. The account wouldn't add up without
+// that shift, so it's covered too.
+pub fn shifts_covered(state: State, period: Period) -> Run? {
+  var run: Run? = none
+  for number in 1..state.current_shift {
+    if state.shifts.read(number, shift => is_accepted_in(shift, period)) == true {
+      run = Run { first: run?.first else number, last: number }
+    }
+  }
+
+  run
+}
+
+// Returns the totals of each tank that was in any of these accepted shifts, in order of name.
+pub fn add_up(state: State, run: Run) -> List<Totals> {
+  var by_name = Map<Text, Totals>()
+  for row in state.shifts.all().from(run.first).through(run.last) {
+    shift = row.value()
+    :accepted(acceptance) = shift.stage else panic("only the current shift isn't accepted")
+    for balance in acceptance.balances {
+      by_name.get_or_insert_by(balance.name, () => Totals.opening(balance)).add(balance)
+    }
+  }
+
+  by_name.values().sorted_by(totals => totals.name[..])
+}

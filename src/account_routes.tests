@@ -1,0 +1,67 @@
+import server/scenarios { anonymous, move_clock }
+import ./plant { account, person, record, with_first_shift }
+
+expect as_litres(0).text() == "0.000"
+expect as_litres(-5).text() == "-0.005"
+expect as_litres(-2_500).text() == "-2.500"
+expect as_litres(109_500_000_000_000_000_001).text() == "109500000000000000.001"
+
+// Doses a litre of alum, and hands the shift over. Returns when it was accepted.
+fn work_shift(shift: Int) -> Text {
+  record("dose", "1")
+  record("dip", "{100 - shift}")
+  to = ["ann", "bo"][shift % 2]
+  expect plant.offer("sam", to, shift).status() == 201
+  plant.accept(to, shift).text_at("started_at")
+}
+
+test "an account needs a sign-in and good times" with scenarios {
+  with_first_shift(() => {
+    expect anonymous().get("/account").status() == 401
+    for field in ["since", "until"] {
+      for time in ["", "yesterday", "2027-03-01", "2027-03-01T09:00:00", "2027-02-30T09:00:00Z"] {
+        expect person("cy").get("/account?{field}={time}").status() == 400
+      }
+    }
+  })
+}
+
+test "an account never covers the current shift, even when it's on offer" with scenarios {
+  plant.with_server(() => {
+    empty = `{"first_shift":null,"last_shift":null,"tanks":[]}`
+    expect person("cy").get("/account").body == empty
+    plant.add_tank("alum")
+    expect person("ann").post("/shifts", "").status() == 201
+    record("dip", "100")
+    expect plant.offer("ann", to: "bo").status() == 201
+    expect person("cy").get("/account").body == empty
+  })
+}
+
+test "an account lists its tanks by name, whenever they were set up" with scenarios {
+  with_first_shift(() => {
+    _ = work_shift(1)
+    plant.add_tank("acid", stock: "7")
+    record("dip", "6.5", "acid")
+    _ = work_shift(2)
+    expect account("?since=0001-01-01T00:00:00Z&until=9999-12-31T23:59:59.999Z") == [
+      "1 to 2",
+      "acid 1 7.000 0.000 0.000 0.000 -0.500 6.500",
+      "alum 2 100.000 0.000 2.000 0.000 0.000 98.000",
+    ]
+
+    expect person("cy").get("/account").text_at("tanks.0.chemical") == "Alum"
+  })
+}
+
+test "an account still adds up after the clock was set back" with scenarios {
+  with_first_shift(() => {
+    first = work_shift(1)
+    move_clock(-2h)
+    _ = work_shift(2)
+    move_clock(4h)
+    _ = work_shift(3)
+    expect account("?since={first}") == ["1 to 3", "alum 3 100.000 0.000 3.000 0.000 0.000 97.000"]
+    expect account("?until={first}") == ["2 to 2", "alum 1 99.000 0.000 1.000 0.000 0.000 98.000"]
+  })
+}
