@@ -4,16 +4,18 @@ import json
 import server/scenarios { kill, start }
 import ./plant { person }
 
-type Person = ann | bo | sam
+type Person = ann | bo | sam | sue
 type TankId = alum | hypo
-type Kind = delivery | dose | dip
+type Kind = delivery | dose | dip | loss
 type Amount = Int where 0 <= it <= 3
 
 type Step =
   | enter(Person, TankId, Kind, Amount)
-  | dip_both(Amount, Amount)  // This reads each tank's expected stock, less 1, plus the amount.
+  | dip_both(Amount, Amount)  // This reads what each tank should hold, less 1, plus the amount.
   | correct(Person, u8, Amount)
   | void(Person, u8)
+  | approve(Person, u8, Amount?)   // With no amount, it names the entry's present volume.
+  | spill(Person, TankId, Amount)  // a loss, which Sue tries to approve at once
   | set_tolerance(TankId, Amount)
   | hand_over(Person, Person)  // an offer to the first, which the second tries to accept
   | crash
@@ -28,7 +30,16 @@ data Line {
   litres: Int,
   corrected_by: List<Person> = [],
   voided_by: Person? = none,
+  approvals: List<(Person, Int)> = [],
+  corrections_when_approved: Int? = none,
 }
+
+fn Line.is_approved(self) -> Bool {
+  @voided_by is none and @corrections_when_approved == @corrected_by.size
+}
+
+data Figures { opening: Int, delivered: Int, dosed: Int, lost: Int, unexplained: Int, closing: Int }
+data PastShift { number: Int, accepted_at: Text, tanks: List<Figures> }
 
 data Model {
   shift: Int = 1,
@@ -37,17 +48,23 @@ data Model {
   tolerance: [Int; 2] = [2, 2],
   lines: List<Line> = [],
   accepted: List<Text> = [],  // each accepted shift, as it read at the time
+  past: List<PastShift> = [],
 }
 
 fn Model.lines_of(self, tank: TankId) -> List<Line> {
   @lines.filter(line => line.tank == tank and line.voided_by is none)
 }
 
+fn Model.total(self, tank: TankId, kind: Kind) -> Int {
+  @lines_of(tank).filter(line => line.kind == kind).sum(line => line.litres)
+}
+
 fn Model.expected(self, tank: TankId) -> Int {
-  lines = @lines_of(tank)
-  delivered = lines.filter(line => line.kind is :delivery).sum(line => line.litres)
-  dosed = lines.filter(line => line.kind is :dose).sum(line => line.litres)
-  @opening[Int(tank)] + delivered - dosed
+  @opening[Int(tank)] + @total(tank, :delivery) - @total(tank, :dose)
+}
+
+fn Model.lost(self, tank: TankId) -> Int {
+  @lines_of(tank).filter(line => line.is_approved()).sum(line => line.litres)
 }
 
 fn Model.closing_dip(self, tank: TankId) -> Int? {
@@ -55,12 +72,21 @@ fn Model.closing_dip(self, tank: TankId) -> Int? {
   if lines.last() is some(line) and line.kind is :dip { line.litres } else { none }
 }
 
+fn Model.unexplained(self, tank: TankId) -> Int? {
+  (try @closing_dip(tank)) - @expected(tank) + @lost(tank)
+}
+
 fn Model.matches(self, tank: TankId) -> Bool {
-  @closing_dip(tank) is some(dip) and (dip - @expected(tank)).abs() <= @tolerance[Int(tank)]
+  @unexplained(tank) is some(litres) and litres.abs() <= @tolerance[Int(tank)]
 }
 
 fn Model.enter(edit self, author: Person, tank: TankId, kind: Kind, litres: Int) {
-  body = plant.entry_json(kind.name, "{litres}", tank.name)
+  body = if kind is :loss {
+    plant.loss_json("{litres}", tank.name)
+  } else {
+    plant.entry_json(kind.name, "{litres}", tank.name)
+  }
+
   expect person(author.name).post("/shifts/{@shift}/entries", body).int_at("number")
     == @lines.size + 1
   @lines.push(Line { author, tank, kind, first_litres: litres, litres })
@@ -78,7 +104,7 @@ fn Model.amend(edit self, by: Person, choice: u8, litres: Int?) {
   }
 
   edit line = @lines[at]
-  expected = if not [line.author, @operator, :sam].has(by) {
+  expected = if not [line.author, @operator, :sam, :sue].has(by) {
     403
   } else if line.voided_by is not none or (litres is not none and line.corrected_by.size == 10) {
     409
@@ -93,6 +119,40 @@ fn Model.amend(edit self, by: Person, choice: u8, litres: Int?) {
     line.corrected_by.push(by)
   } else {
     line.voided_by = by
+  }
+}
+
+fn Model.approve(edit self, by: Person, at: Int, named_litres: Int?) {
+  edit line = @lines[at]
+  litres = named_litres else line.litres
+  reply = plant.approve(by.name, at + 1, "{litres}", @shift)
+  if by is :ann | :bo {
+    expect plant.refusal(reply) == "403 forbidden"
+  } else if line.kind is not :loss {
+    expect plant.refusal(reply) == "409 not_a_loss"
+  } else if line.voided_by is not none {
+    expect plant.refusal(reply) == "409 entry_void"
+  } else if line.author == by or line.corrected_by.has(by) {
+    expect plant.refusal(reply) == "403 own_loss"
+  } else if line.is_approved() {
+    expect plant.refusal(reply) == "409 already_approved"
+  } else if litres != line.litres {
+    expect plant.refusal(reply) == "409 loss_changed"
+  } else {
+    expect reply.status() == 200
+    line.approvals.push((by, litres))
+    line.corrections_when_approved = line.corrected_by.size
+  }
+}
+
+fn Model.closing_figures(self, tank: TankId) -> Figures {
+  Figures {
+    opening: @opening[Int(tank)],
+    delivered: @total(tank, :delivery),
+    dosed: @total(tank, :dose),
+    lost: @lost(tank),
+    unexplained: @unexplained(tank) else panic("it matched"),
+    closing: @closing_dip(tank) else panic("it matched"),
   }
 }
 
@@ -121,10 +181,11 @@ fn Model.hand_over(edit self, to: Person, acceptor: Person) {
     return
   }
 
-  for tank in TankId.all {
-    @opening[Int(tank)] = @closing_dip(tank) else panic("it matched")
-  }
+  tanks = TankId.all.map(tank => @closing_figures(tank))
+  for i, figures in tanks { @opening[i] = figures.closing }
 
+  accepted_at = person("cy").get("/shifts/{@shift}").text_at("accepted.at")
+  @past.push(PastShift { number: @shift, accepted_at, tanks })
   @accepted.push(read_shift(@shift))
   @lines.clear()
   @shift += 1
@@ -135,11 +196,18 @@ fn Model.run(edit self, step: Step) {
   match step {
     :enter(by, tank, kind, litres) => @enter(by, tank, kind, litres)
     :dip_both(alum, hypo) => {
-      @enter(:ann, :alum, :dip, max(@expected(:alum) - 1 + alum, 0))
-      @enter(:bo, :hypo, :dip, max(@expected(:hypo) - 1 + hypo, 0))
+      @enter(:ann, :alum, :dip, max(@expected(:alum) - @lost(:alum) - 1 + alum, 0))
+      @enter(:bo, :hypo, :dip, max(@expected(:hypo) - @lost(:hypo) - 1 + hypo, 0))
     }
     :correct(by, choice, litres) => @amend(by, choice, litres)
     :void(by, choice) => @amend(by, choice, none)
+    :approve(by, choice, litres) => if not @lines.is_empty() {
+      @approve(by, Int(choice) % @lines.size, litres)
+    }
+    :spill(by, tank, litres) => {
+      @enter(by, tank, :loss, litres)
+      @approve(:sue, @lines.size - 1, none)
+    }
     :set_tolerance(tank, litres) => {
       body = json.object().put("tolerance", litres).finish()
       expect person("sam").patch("/tanks/{tank.name}", body).status() == 200
@@ -161,6 +229,13 @@ fn Line.expect_shown_as(self, entry: json.Node) {
   expect entry.at("corrections").items().map(it => it.at("recorded").at("by").text())
     == @corrected_by.map(by => "{by.name}")
   expect entry.at("voided").at("recorded").at("by").opt_text() == @voided_by.map(by => "{by.name}")
+  if @kind is not :loss { return }
+
+  expect entry.at("is_approved").bool() == @is_approved()
+  expect entry.at("approvals")
+      .items()
+      .map(it => "{it.at("recorded").at("by").text()} {it.at("litres").json()}")
+    == @approvals.map(((by, litres)) => "{by.name} {litres}.000")
 }
 
 fn Model.expect_same_as_server(self) {
@@ -169,6 +244,9 @@ fn Model.expect_same_as_server(self) {
   for i, tank in TankId.all {
     expect current.json_at("tanks.{i}.opening_stock") == "{@opening[i]}.000"
     expect current.json_at("tanks.{i}.expected_stock") == "{@expected(tank)}.000"
+    expect current.json_at("tanks.{i}.lost") == "{@lost(tank)}.000"
+    expect current.json_at("tanks.{i}.unexplained")
+      == (@unexplained(tank).map(litres => "{litres}.000") else "null")
     expect (current.text_at("tanks.{i}.verdict") == "balanced") == @matches(tank)
   }
 
@@ -178,6 +256,37 @@ fn Model.expect_same_as_server(self) {
   for i, line in @lines { line.expect_shown_as(page.at("entries").item(i)) }
 
   for i, text in @accepted { expect read_shift(i + 1) == text }
+}
+
+// Returns what `plant.account` should, when it covers these shifts.
+fn account_of(shifts: [PastShift]) -> List<Text> {
+  first = shifts.first() else return ["null to null"]
+  last = shifts[shifts.size - 1]
+  var lines: List<Text> = ["{first.number} to {last.number}"]
+  for i, tank in TankId.all {
+    figures = [
+      first.tanks[i].opening,
+      shifts.sum(shift => shift.tanks[i].delivered),
+      shifts.sum(shift => shift.tanks[i].dosed),
+      shifts.sum(shift => shift.tanks[i].lost),
+      shifts.sum(shift => shift.tanks[i].unexplained),
+      last.tanks[i].closing,
+    ]
+
+    lines.push("{tank.name} {shifts.size} {figures.map(litres => "{litres}.000").join(" ")}")
+  }
+
+  lines
+}
+
+// The journal's times are all in UTC, and of one length, so they compare as text.
+fn Model.expect_same_accounts(self) {
+  expect plant.account() == account_of(@past)
+  for shift in @past {
+    time = shift.accepted_at
+    expect plant.account("?since={time}") == account_of(@past.filter(it => it.accepted_at >= time))
+    expect plant.account("?until={time}") == account_of(@past.filter(it => it.accepted_at < time))
+  }
 }
 
 // Chance alone seldom gets a shift accepted, so each run tries in the middle and at the end.
@@ -190,9 +299,11 @@ test "the server agrees with a plain model" (first: Steps, second: Steps, off: A
     for step in first
         + [:dip_both(off, 1), :hand_over(:bo, :bo)]
         + second
-        + [:hand_over(:ann, :ann)] {
+        + [:hand_over(:ann, :ann), :dip_both(1, off), :hand_over(:sam, :sam)] {
       model.run(step)
       model.expect_same_as_server()
     }
+
+    model.expect_same_accounts()
   })
 }
