@@ -1,0 +1,2 @@
+
+4237201210 3149 11 2 2335
