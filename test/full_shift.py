@@ -1,55 +1,16 @@
 #!/usr/bin/env python3
 # Runs the largest shift that the limits allow through the built server: 200 tanks, and 10,000
 # entries with the longest notes. With --corrected, each entry also gets all of its corrections.
-import http.client
-import json
-import os
-import socket
-import subprocess
 import sys
-import threading
 import time
 from concurrent.futures import ThreadPoolExecutor
 
-PORT = int(os.environ["PORT"])
-TOKENS = {name: f"token-of-{name}-for-the-tests" for name in ["sam", "ann", "bo"]}
-SETTINGS = {"TOKENS": ",".join(f"{n}:{t}" for n, t in TOKENS.items()), "SUPERVISORS": "sam"}
+from served import call, launch, local, start
+
 TANKS = [f"{i:040}" for i in range(200)]
 LONGEST_TEXT = "x" * 500
 MOST_LITRES = 1_000_000_000
 CORRECTIONS = 10 if "--corrected" in sys.argv else 0
-local = threading.local()
-
-
-def launch(**overrides):
-    with open("server.log", "a") as log:
-        return subprocess.Popen([os.environ["PROGRAM"]], env={**os.environ, **SETTINGS, **overrides}, stderr=log)
-
-
-def start():
-    server = launch()
-    while server.poll() is None:
-        try:
-            socket.create_connection(("127.0.0.1", PORT)).close()
-            local.connection = None
-            return server
-        except ConnectionRefusedError:
-            time.sleep(0.05)
-    raise AssertionError("the server didn't start")
-
-
-def call(who, method, path, body=None, status=200, key=None):
-    """Returns the JSON of a response that has to have this status."""
-    if getattr(local, "connection", None) is None:
-        local.connection = http.client.HTTPConnection("127.0.0.1", PORT, timeout=60)
-    headers = {"Content-Type": "application/json", "Authorization": f"Bearer {TOKENS[who]}"}
-    if key is not None:
-        headers["Idempotency-Key"] = key
-    local.connection.request(method, path, None if body is None else json.dumps(body), headers)
-    response = local.connection.getresponse()
-    text = response.read()
-    assert response.status == status, (method, path, response.status, text)
-    return json.loads(text)
 
 
 def record(kind, tank, status=201):
@@ -58,10 +19,12 @@ def record(kind, tank, status=201):
 
 
 def fill(tank):
-    for kind in ["delivery", "dose"] * 25:
+    """Returns the number of the tank's last entry, which is a loss."""
+    for kind in ["delivery", "dose"] * 24 + ["delivery", "loss"]:
         number = record(kind, tank)["number"]
         for _ in range(CORRECTIONS):
             call("ann", "POST", f"/shifts/1/entries/{number}/correct", {"litres": MOST_LITRES, "reason": LONGEST_TEXT})
+    return number
 
 
 # A supervisor who has no token is a mistake in the settings.
@@ -74,11 +37,12 @@ try:
         call("sam", "POST", "/tanks", tank, 201)
     call("ann", "POST", "/shifts", status=201)
     with ThreadPoolExecutor(16) as pool:
-        list(pool.map(fill, TANKS))
+        losses = list(pool.map(fill, TANKS))
     local.connection = None  # It may have been closed while it was idle.
 
     # The shift is full, and takes only its closing dips.
-    assert record("dose", TANKS[0], 409)["error"] == "shift_full"
+    for kind in ["dose", "loss"]:
+        assert record(kind, TANKS[0], 409)["error"] == "shift_full"
     for name in TANKS:
         record("dip", name)
     assert record("dip", TANKS[0], 409)["error"] == "shift_full"
@@ -89,6 +53,10 @@ try:
         assert refusal["error"] == "shift_full"
     assert record("dip", TANKS[0], 409)["error"] == "shift_full"
     call("ann", "POST", "/shifts/1/entries/10001/correct", {"litres": MOST_LITRES, "reason": "Misread"})
+
+    # Its losses can still be approved, and that needs no new dips.
+    for number in losses:
+        assert call("sam", "POST", f"/shifts/1/entries/{number}/approve", {"litres": MOST_LITRES})["is_approved"]
 
     call("ann", "POST", "/shifts/1/handovers", {"to": "bo"}, 201)
     began = time.monotonic()
@@ -103,7 +71,9 @@ try:
     assert call("bo", "POST", "/shifts/1/handovers/1/accept", key="accept") == accepted
     shift = call("bo", "GET", "/shifts/1")
     assert shift["status"] == "accepted"
-    assert [tank["dosed"] for tank in shift["tanks"]] == [25 * MOST_LITRES] * 200
+    for tanks in [shift["tanks"], call("bo", "GET", "/account")["tanks"]]:
+        figures = [(tank["delivered"], tank["dosed"], tank["lost"]) for tank in tanks]
+        assert figures == [(25 * MOST_LITRES, 24 * MOST_LITRES, MOST_LITRES)] * 200
     numbers, cursor = [], ""
     while cursor is not None:
         page = call("bo", "GET", f"/shifts/1/entries?limit=200&from={cursor}")

@@ -1,0 +1,79 @@
+#!/usr/bin/env python3
+# Works ten years of three shifts a day with 20 tanks through the built server, and asks for accounts.
+# Run it in an empty folder, with the program's path in PROGRAM and a free port in PORT.
+import sys
+import time
+from concurrent.futures import ThreadPoolExecutor
+from pathlib import Path
+
+sys.path.append(str(Path(__file__).parent.parent / "test"))
+from served import call, start
+
+SHIFTS = 3 * 3653
+TANKS = [f"{i:040}" for i in range(20)]
+OPENING = 1_000_000
+
+
+def work(shift, tank):
+    """Each shift doses 10 litres, spills 3 from the first tank, and leaks 1 that nobody records."""
+    path = f"/shifts/{shift}/entries"
+    call("ann", "POST", path, {"kind": "dose", "tank": tank, "litres": 10}, 201)
+    if spilled(tank):
+        loss = call("ann", "POST", path, {"kind": "loss", "tank": tank, "litres": 3, "note": "Spill"}, 201)
+        call("sam", "POST", f"{path}/{loss['number']}/approve", {"litres": 3})
+    call("ann", "POST", path, {"kind": "dip", "tank": tank, "litres": stock_after(shift, tank)}, 201)
+
+
+def spilled(tank):
+    return 3 if tank == TANKS[0] else 0
+
+
+def stock_after(shift, tank):
+    return OPENING - shift * (11 + spilled(tank))
+
+
+def check_account(query, first, last):
+    began = time.monotonic()
+    account = call("bo", "GET", f"/account{query}")
+    shifts = last - first + 1
+    assert (account["first_shift"], account["last_shift"]) == (first, last)
+    assert account["tanks"] == [
+        {
+            "name": tank,
+            "chemical": "x" * 100,
+            "shifts": shifts,
+            "opening_stock": stock_after(first - 1, tank),
+            "delivered": 0,
+            "dosed": 10 * shifts,
+            "lost": spilled(tank) * shifts,
+            "unexplained": -shifts,
+            "closing_stock": stock_after(last, tank),
+        }
+        for tank in TANKS
+    ]
+    return time.monotonic() - began
+
+
+server = start()
+try:
+    for name in TANKS:
+        call("sam", "POST", "/tanks", {"name": name, "chemical": "x" * 100, "opening_stock": OPENING, "tolerance": 1}, 201)
+    call("ann", "POST", "/shifts", status=201)
+    with ThreadPoolExecutor(20) as pool:
+        for shift in range(1, SHIFTS + 1):
+            list(pool.map(lambda tank: work(shift, tank), TANKS))
+            to = ["ann", "bo"][shift % 2]
+            call("sam", "POST", f"/shifts/{shift}/handovers", {"to": to}, 201)
+            call(to, "POST", f"/shifts/{shift}/handovers/1/accept")
+
+    server.kill()
+    server.wait()
+    server = start()
+    print(f"ten years took {check_account('', 1, SHIFTS):.3f} s")
+    since, until = (call("bo", "GET", f"/shifts/{shift}")["accepted"]["at"] for shift in [5000, 5090])
+    print(f"a month took {check_account(f'?since={since}&until={until}', 5000, 5089):.3f} s")
+    with ThreadPoolExecutor(16) as pool:
+        slowest = max(pool.map(lambda _: check_account("", 1, SHIFTS), range(64)))
+    print(f"with 16 callers at once, the slowest took {slowest:.3f} s")
+finally:
+    server.kill()
