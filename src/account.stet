@@ -40,6 +40,14 @@ fn Totals.opening(first: Balance) -> Totals {
 fn Totals.add(edit self, next: Balance) {
   require next.tank.opening_stock == @closing_stock
 
+  // With the claim on Totals, this leaves only one value for `unexplained`.
+  claim @shifts == old @shifts + 1
+    and @opening_stock == old @opening_stock
+    and @delivered == old @delivered + next.delivered.units
+    and @dosed == old @dosed + next.dosed.units
+    and @lost == old @lost + next.lost.units
+    and next.closing_dip == @closing_stock
+
   dip = next.closing_dip else panic("an accepted shift has a closing dip for each tank")
   unexplained = next.unexplained() else panic("it has a closing dip")
   @shifts += 1
@@ -64,6 +72,16 @@ pub data Run { first: Int, last: Int }
 // was set back, one between them may have a time outside it. The account wouldn't add up without
 // that shift, so it's covered too.
 pub fn shifts_covered(state: State, period: Period) -> Run? {
+  claim every number in 1..state.current_shift {
+    if falls_in(state, number, period) { result is some(run) and run.first <= number <= run.last }
+  }
+
+  claim if result is some(run) {
+    1 <= run.first <= run.last < state.current_shift
+      and falls_in(state, run.first, period)
+      and falls_in(state, run.last, period)
+  }
+
   var run: Run? = none
   for number in 1..state.current_shift {
     if state.shifts.read(number, shift => is_accepted_in(shift, period)) == true {
@@ -86,4 +104,12 @@ pub fn add_up(state: State, run: Run) -> List<Totals> {
   }
 
   by_name.values().sorted_by(totals => totals.name[..])
+}
+
+// ## The terms of the claims
+
+spec fn falls_in(state: State, number: Int, period: Period) -> Bool {
+  some(:accepted(acceptance)) = state.shifts.row(number)?.stage else return false
+  at = acceptance.accepted.at
+  (period.since else at) <= at and not (period.until is some(until) and until <= at)
 }
