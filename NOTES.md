@@ -1,7 +1,8 @@
 # Notes
 
 ## Open questions
-- **What should an account cover if the server's clock was set back?** A shift that was accepted outside the period can then lie between two that were accepted inside it, and the account wouldn't add up without it. So an account covers every shift from the first that was accepted in the period to the last, and such a shift can be in two months' accounts. The alternative is to refuse that period.
+- **Should moving a loss count as correcting it?** The ticket for moves doesn't mention approvals. If one went with the loss, an operator could write off stock from a tank that no supervisor had looked at. So a move cancels the approval, and whoever moved a loss gets `own_loss`, as if they'd corrected it (rule 16). So where there's one supervisor, an operator should make the move.
+- **May a full shift refuse a move?** The ticket lists no such refusal. But if the dips that a full shift takes past its limit could all be moved to one tank, each would make room for another, without end, against rule 14. So moving one of them to a tank that already has one gets `shift_full`. If two of them were swapped, correct their volumes.
 
 ## Rules that must always hold
 1. No handover is accepted unless every tank has a closing dip, and its opening stock plus deliveries, minus doses and approved losses, is within tolerance of that dip.
@@ -14,14 +15,16 @@
 8. Each name in the journal's record of who did something is that of the person who was signed in, and an accepted shift keeps the offer that was really accepted.
 9. An entry is saved with the tank, kind and volume that were sent, after all the others of its shift.
 10. A handover leaves exactly one shift that isn't accepted, with no entries, under the person who accepted.
-11. Only its author, the shift's operator or a supervisor corrects or voids an entry.
+11. Only its author, the shift's operator or a supervisor corrects, moves or voids an entry.
 12. Only its operator or a supervisor offers a shift, and only they or the incoming operator withdraw the offer.
 13. An accepted shift shows who set each tolerance.
 14. No shift grows too large to be handed over.
 15. A loss says what happened.
-16. A loss counts only in its own shift, and only while its present volume is approved by a supervisor who neither recorded nor corrected it. Any correction cancels the approval.
+16. A loss counts only in its own shift, and only while its present volume is approved by a supervisor who neither recorded, corrected nor moved it. Any correction or move cancels the approval.
 17. No approval is ever hidden.
 18. Every account adds up, for each tank: `opening_stock` + `delivered` − `dosed` − `lost` + `unexplained` = `closing_stock`.
+19. An entry never counts for any tank but its present one.
+20. A move never changes an entry's kind, volume or place, and no move is ever hidden.
 
 ## Other rules
 - A closing dip needn't be recent. One from the start of a shift closes a tank that has had no entry since.
@@ -31,6 +34,7 @@
 - An approval stands if its supervisor later loses that role.
 - If several refusals fit an approval, it gets the first of `forbidden`, `handover_pending` or `shift_accepted`, `not_a_loss`, `entry_void`, `own_loss`, `already_approved` and `loss_changed`.
 - Only a loss shows `is_approved` and `approvals`.
+- If the server's clock was set back, an account covers every shift from the first that was accepted in the period to the last, so that it adds up. A shift between them can then be in two months' accounts.
 - An empty `since` or `until` is a bad time.
 - A handover can be offered while the figures don't match. It's accepting it that's refused.
 - The tolerance that counts is the one at the moment of acceptance. A supervisor can change it while a handover is on offer. The shift keeps the tank as it was at that moment, and earlier versions are in the tank's history.
@@ -42,8 +46,9 @@
 - A withdrawn offer isn't kept in the journal, and can't be accepted. The next offer gets the next number.
 - A dose is recorded even if the journal says that the tank doesn't hold that much, since a delivery may be entered late.
 - Entries count in the order that they arrive, and get the server's time. So after entering a forgotten delivery, dose or loss, enter the dip again.
-- A correction changes only an entry's volume, and doesn't move it. For the wrong tank or kind, void the entry and make another. Voiding is final, and if it's a dip, the tank's entry before it becomes the last.
-- A plant has at most 200 tanks, and an entry at most 10 corrections. A note or a reason has at most 500 bytes, and a chemical 100.
-- A shift takes 10,000 entries, counting those that are void. After that it takes only the closing dips that it lacks, so it can still be handed over. Those dips can be corrected, but not voided.
+- If several refusals fit a move, it gets the first of `handover_pending` or `shift_accepted`, `not_found`, `not_your_entry`, `entry_void`, `unknown_tank`, `same_tank`, `too_many_moves` and `shift_full`.
+- A correction changes only an entry's volume, and a move only its tank. Neither changes its place. For the wrong kind, void the entry and make another. Voiding is final, and if it's a dip, the tank's entry before it becomes the last.
+- A plant has at most 200 tanks, and an entry at most 10 corrections and 10 moves. A note or a reason has at most 500 bytes, and a chemical 100.
+- A shift takes 10,000 entries, counting those that are void. After that it takes only the closing dips that it lacks, so it can still be handed over. Those dips can be corrected, or moved to a tank that has none of them, but not voided.
 - A retry of a saved write gets the first reply, unless its sender has since lost their token, or the supervisor's role that the route needs. A retry of a refused write is tried afresh, and may then succeed.
 - The server doesn't start unless `SUPERVISORS` has at least one name, and all of its names are in `TOKENS`.
