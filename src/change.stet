@@ -163,7 +163,7 @@ fn has_entry_after(state: State, shift: Int, number: Int) -> Bool {
 pub fn Change.entries_name_tanks(self) -> Bool {
   @after.entries.all_new_values(
     @before.entries,
-    entry => entry.tank,
+    entry => copy entry.tank(),
     name => @after.tanks.has(name),
   )
 }

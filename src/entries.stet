@@ -66,7 +66,7 @@ pub fn record(edit state: State, tx: Tx, shift: Int, new: NewEntry) -> Int {
 
   state.entries.insert((shift, number), Entry {
     kind: new.kind,
-    tank: new.tank,
+    original_tank: new.tank,
     original_litres: new.litres,
     note: new.note,
     recorded: Stamp { by: tx.user_id, at: tx.now },
@@ -194,10 +194,11 @@ pub fn approve(edit state: State, tx: Tx, shift: Int, number: Int, new: NewAppro
 
 spec fn is_as_sent(entry: Entry, new: NewEntry) -> Bool {
   entry.kind == new.kind
-    and entry.tank == new.tank
+    and entry.original_tank == new.tank
     and entry.original_litres == new.litres
     and entry.note == new.note
     and entry.corrections.is_empty()
+    and entry.moves.is_empty()
     and entry.voided is none
     and entry.approvals.is_empty()
     and not entry.is_approved

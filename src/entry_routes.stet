@@ -22,13 +22,14 @@ pub fn add_routes(edit router: http.Router<Text>) {
 data EntryView is Json {
   number: Int,
   litres: Volume,
+  tank: Text,
   entry: format.Flat<Entry>,
   is_approved: Bool? = none,
   approvals: List<Approval>? = none,
 }
 
 fn view(number: Int, entry: Entry) -> EntryView {
-  base = EntryView { number, litres: entry.litres(), entry: format.Flat(entry) }
+  base = EntryView { number, litres: entry.litres(), tank: entry.tank(), entry: format.Flat(entry) }
   if entry.kind is not :loss { return base }
   EntryView { ..base, is_approved: entry.is_approved, approvals: entry.approvals }
 }

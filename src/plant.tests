@@ -89,9 +89,15 @@ pub fn account(query: Str = "") -> List<Text> {
   reply = person("cy").get("/account{query}")
   var lines: List<Text> = ["{reply.json_at("first_shift")} to {reply.json_at("last_shift")}"]
   for i in 0..reply.int_at("tanks.size") {
-    figures = account_fields.map(field => reply.json_at("tanks.{i}.{field}"))
-    lines.push("{reply.text_at("tanks.{i}.name")} {figures.join(" ")}")
+    totals = account_fields.map(field => reply.json_at("tanks.{i}.{field}"))
+    lines.push("{reply.text_at("tanks.{i}.name")} {totals.join(" ")}")
   }
 
   lines
+}
+
+// Returns some of a tank's figures in the current shift, with spaces between them.
+pub fn figures(fields: [Str], tank: Int = 0) -> Text {
+  shift = person("cy").get("/shifts/current")
+  fields.map(field => shift.json_at("tanks.{tank}.{field}").replace("\"", "")).join(" ")
 }

@@ -31,14 +31,15 @@ pub type Note = Text where it.size <= 500, "must be at most 500 bytes"
 pub type Reason = Text where not it.is_blank() and it.size <= 500, "must be 1 to 500 bytes of text"
 
 pub data Correction is Json { litres: Volume, reason: Reason, recorded: Stamp }
+pub data Move is Json { tank: Text, reason: Reason, recorded: Stamp }
 pub data Voiding is Json { reason: Reason, recorded: Stamp }
 pub data Approval is Json { litres: Volume, recorded: Stamp }
 
 // A mistake is put right by adding to its entry, which keeps its place among the others. So
-// correcting a dose doesn't put it after the closing dip.
+// correcting a dose, or moving it to another tank, doesn't put it after the closing dip.
 pub data Entry {
   kind: Kind,
-  tank: Text,
+  original_tank: Text,
   original_litres: Volume,
   note: Note,
   recorded: Stamp,
@@ -46,6 +47,7 @@ pub data Entry {
   voided: Voiding? = none,             // A voided entry counts for nothing.
   approvals: List<Approval> = [],      // all that a loss has had, oldest first
   is_approved: Bool = false,           // whether the last of those still stands
+  moves: List<Move> = [],              // oldest first
 }
 
 // entry_routes.stet shows these two, for a loss alone.
@@ -54,7 +56,14 @@ pub Entry is Json {
   skip is_approved
 }
 
-pub Entry is store.Row
+pub Entry is store.Row { original_tank as "tank" }  // its name before entries could be moved
+
+// Returns the tank that the entry is against, as last moved.
+pub fn Entry.tank(self) -> Str {
+  claim result == if @moves.is_empty() { @original_tank } else { @moves[@moves.size - 1].tank }
+
+  if @moves.last() is some(last) { last.tank } else { @original_tank }
+}
 
 // Returns the entry's volume, as last corrected.
 pub fn Entry.litres(self) -> Volume {

@@ -1,14 +1,8 @@
 // Three shifts on one server, beginning with a spill. These are the owner's own cases.
 import server/scenarios { Reply, start, wait }
-import ./plant { account, approve, entry_json, loss_json, person, record, refusal }
+import ./plant { account, approve, entry_json, figures, loss_json, person, record, refusal }
 
 with scenarios
-
-// Returns some of a tank's figures in the current shift, with spaces between them.
-fn figures(fields: [Str], tank: Int = 0) -> Text {
-  shift = person("cy").get("/shifts/current")
-  fields.map(field => shift.json_at("tanks.{tank}.{field}").replace("\"", "")).join(" ")
-}
 
 fn enter(by: Str, shift: Int, body: Str) -> Int {
   person(by).post("/shifts/{shift}/entries", body).int_at("number")

@@ -52,7 +52,14 @@ test "only a supervisor sets up a tank" (is_supervisor: Bool) {
 }
 
 fn State.record(edit self, kind: Kind, litres: Volume, shift: Int = 1, by: Str = "ann") {
-  entry = Entry { kind, tank: "alum", original_litres: litres, note: "", recorded: stamp(by) }
+  entry = Entry {
+    kind,
+    original_tank: "alum",
+    original_litres: litres,
+    note: "",
+    recorded: stamp(by),
+  }
+
   @entries.insert((shift, @entries.count_under(shift) + 1), entry)
 }
 
@@ -377,7 +384,7 @@ test "an entry is for a tank that exists" {
   dose = try with_dose().entries.get((1, 1))
   expect broken_rule(with_dose(), "ann", s => s.entries.insert((1, 2), Entry {
     ..dose,
-    tank: "lime",
+    original_tank: "lime",
   })) == "an entry is for a tank that exists"
 }
 
@@ -444,7 +451,7 @@ fn with_loss(by: Str = "ann") -> State {
 }
 
 fn new_loss(by: Str = "ann", note: Note = "Split hose") -> Entry {
-  Entry { kind: :loss, tank: "alum", original_litres: 10, note, recorded: stamp(by) }
+  Entry { kind: :loss, original_tank: "alum", original_litres: 10, note, recorded: stamp(by) }
 }
 
 test "a loss says what happened" {

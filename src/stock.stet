@@ -21,7 +21,7 @@ pub fn balance(name: Str, tank: Tank, entries: [Entry]) -> Balance {
 
   var delivered: Litres = 0, dosed: Litres = 0, lost: Litres = 0, closing_dip: Volume? = none
   for entry in entries {
-    if entry.tank != name or entry.voided is not none { continue }
+    if entry.tank() != name or entry.voided is not none { continue }
     match entry.kind {
       :delivery => delivered += entry.litres()
       :dose => dosed += entry.litres()
@@ -54,7 +54,9 @@ pub fn Balance.verdict(self) -> Verdict {
 
 // ## The terms of the claims, whose volumes are in millilitres
 
-spec fn counts_for(entry: Entry, name: Str) -> Bool { entry.tank == name and entry.voided is none }
+spec fn counts_for(entry: Entry, name: Str) -> Bool {
+  entry.tank() == name and entry.voided is none
+}
 
 spec fn total(entries: [Entry], name: Str, kind: Kind) -> Int {
   entries.sum(entry => if counts_for(entry, name) and entry.kind == kind {

@@ -1,9 +1,9 @@
-import ./records { Correction, Stamp, Voiding }
+import ./records { Correction, Move, Stamp, Voiding }
 
 const stamp = Stamp { by: "ann", at: Moment.epoch() }
 
 fn entry(kind: Kind, litres: Volume, tank: Str = "alum") -> Entry {
-  Entry { kind, tank, original_litres: litres, note: "", recorded: stamp }
+  Entry { kind, original_tank: tank, original_litres: litres, note: "", recorded: stamp }
 }
 
 fn voided(kind: Kind, litres: Volume) -> Entry {
@@ -52,6 +52,15 @@ test "the latest correction counts" {
   expect verdict([dose, entry(:dip, 90)]) == :balanced
 }
 
+test "an entry counts only for the tank that it was last moved to" {
+  var dose = entry(:dose, 10)
+  for tank in ["hypo", "alum", "lime"] {
+    dose.moves.push(Move { tank, reason: "Wrong tank", recorded: stamp })
+    expect verdict([dose, entry(:dip, if tank == "alum" { 90 } else { 100 })]) == :balanced
+    expect (verdict([entry(:dip, 100), dose]) == :no_closing_dip) == (tank == "alum")
+  }
+}
+
 test "an empty tank doesn't excuse dosing more than it held" {
   expect verdict([entry(:dose, 150), entry(:dip, 0)]) == :out_of_tolerance
 }
@@ -66,5 +75,6 @@ test "only an approved loss explains a discrepancy, and too large a one makes an
   expect verdict([approved, entry(:dip, 67.999)]) == :out_of_tolerance
   expect verdict([approved, entry(:dip, 100)]) == :out_of_tolerance
   expect verdict([approved, approved, entry(:dip, 40)]) == :balanced
-  expect verdict([Entry { ..approved, tank: "hypo" }, entry(:dip, 70)]) == :out_of_tolerance
+  expect verdict([Entry { ..approved, original_tank: "hypo" }, entry(:dip, 70)])
+    == :out_of_tolerance
 }
