@@ -102,10 +102,21 @@ fn only_adds_to(was: Entry, entry: Entry) -> Bool {
     and Entry {
       ..entry,
       corrections: entry.corrections.first_items(was.corrections.size),
+      moves: entry.moves.first_items(was.moves.size),
       voided: none,
       approvals: entry.approvals.first_items(was.approvals.size),
       is_approved: was.is_approved,
     } == was
+}
+
+// The rule above keeps an entry's kind, its place and its earlier moves. Its volume is the one
+// thing left that a move could change.
+pub fn Change.moves_keep_the_volume(self) -> Bool {
+  @after.entries.all_changes(@before.entries, (_, old_entry, new_entry) => {
+    entry = new_entry else return true
+    was = old_entry else return entry.moves.is_empty()
+    entry.moves.size == was.moves.size or entry.litres() == was.litres()
+  })
 }
 
 // An entry that was already void can't change, so any voiding here is new.
@@ -113,8 +124,10 @@ pub fn Change.entries_are_signed(self) -> Bool {
   @after.entries.all_changes(@before.entries, (_, old_entry, new_entry) => {
     entry = new_entry else return true
     earlier = old_entry?.corrections.size else 0
+    earlier_moves = old_entry?.moves.size else 0
     (old_entry is not none or entry.recorded == @stamp)
       and (every i in earlier..entry.corrections.size { entry.corrections[i].recorded == @stamp })
+      and (every i in earlier_moves..entry.moves.size { entry.moves[i].recorded == @stamp })
       and (entry.voided is none or entry.voided?.recorded == @stamp)
   })
 }
@@ -178,7 +191,7 @@ pub fn Change.losses_have_notes(self) -> Bool {
 }
 
 // An entry that changes is left approved only if that change gave it an approval. So a correction
-// cancels one, whatever its volume.
+// cancels one, whatever its volume, and so does a move.
 pub fn Change.only_supervisor_approves(self) -> Bool {
   @after.entries.all_changes(@before.entries, (_, old_entry, new_entry) => {
     entry = new_entry else return true

@@ -1,23 +1,25 @@
-// Records, corrects and voids entries, and approves losses. `State.rules` stops a bad change, but
-// it can't see what was asked for. So the claims here say that just that is saved, and that a good
-// request isn't refused.
+// Records, corrects, moves and voids entries, and approves losses. `State.rules` stops a bad
+// change, but it can't see what was asked for. So the claims here say that just that is saved, and
+// that a good request isn't refused.
 import error
 import json { Json }
 import server/saved_state { Tx }
 import ./people { supervisor_role }
 import ./records {
-  Approval, Correction, Entry, Kind, Note, Reason, Stamp, TankName, Voiding, Volume,
+  Approval, Correction, Entry, Kind, Move, Note, Reason, Stamp, TankName, Voiding, Volume,
 }
 import ./state { State }
 import ./stock
 
 const max_entries = 10_000  // in one shift
 const max_corrections = 10  // An entry that has this many can still be voided, and made again.
+const max_moves = 10
 
 pub data NewEntry is Json { kind: Kind, tank: TankName, litres: Volume, note: Note = "" }
   where kind is not :loss or not note.is_blank(), "needs a note that says what happened"
 
 pub data NewCorrection is Json { litres: Volume, reason: Reason }
+pub data NewMove is Json { tank: TankName, reason: Reason }
 pub data NewVoiding is Json { reason: Reason }
 pub data NewApproval is Json { litres: Volume }
 
@@ -26,6 +28,10 @@ fn is_needed_dip(state: State, new: NewEntry) -> Bool {
   new.kind is :dip
     and state.current_balances()
       .any(balance => balance.name == new.tank and balance.closing_dip is none)
+}
+
+fn unknown_tank() -> error.Error {
+  error.new(422, "There's no tank with that name.", code: "unknown_tank")
 }
 
 // Returns the new entry's number.
@@ -55,9 +61,7 @@ pub fn record(edit state: State, tx: Tx, shift: Int, new: NewEntry) -> Int {
   }
 
   _ = state.open_shift(shift)
-  if not state.tanks.has(new.tank) {
-    fail error.new(422, "There's no tank with that name.", code: "unknown_tank")
-  }
+  if not state.tanks.has(new.tank) { fail unknown_tank() }
 
   number = state.entries.count_under(shift) + 1
   if number > max_entries and not is_needed_dip(state, new) {
@@ -78,7 +82,7 @@ pub fn record(edit state: State, tx: Tx, shift: Int, new: NewEntry) -> Int {
 
 fn entry_void() -> error.Error { error.conflict("That entry is void.", code: "entry_void") }
 
-// Returns an entry, or fails if the caller can't correct or void it.
+// Returns an entry, or fails if the caller can't correct, move or void it.
 fn entry_to_amend(state: State, tx: Tx, shift: Int, number: Int) -> Entry {
   operator = state.open_shift(shift).operator
   entry = error.found(state.entries.get((shift, number)))
@@ -120,6 +124,36 @@ pub fn correct(edit state: State, tx: Tx, shift: Int, number: Int, new: NewCorre
   recorded = Stamp { by: tx.user_id, at: tx.now }
   entry.corrections.push(Correction { litres: new.litres, reason: new.reason, recorded })
   entry.is_approved = false
+  state.entries.put((shift, number), entry)
+}
+
+// Puts an entry against another tank. Its key stays, and so does its place among the others.
+pub fn move(edit state: State, tx: Tx, shift: Int, number: Int, new: NewMove) {
+  claim state.entries.differs_only_at((old state).entries, (shift, number))
+  claim if succeeds {
+    (old state).entries.row((shift, number)) is some(was)
+      and state.entries.row((shift, number)) is some(entry)
+      and entry == Entry { ..was, moves: entry.moves, is_approved: false }
+      and entry.moves.size == was.moves.size + 1
+      and entry.moves.last()?.reason == new.reason
+      and entry.tank() == new.tank
+  }
+
+  claim succeeds == may_move(old state, tx, shift, number, new.tank)
+
+  var entry = entry_to_amend(state, tx, shift, number)
+  if not state.tanks.has(new.tank) { fail unknown_tank() }
+  if entry.tank() == new.tank {
+    fail error.conflict("That entry is already against that tank.", code: "same_tank")
+  }
+
+  if entry.moves.size >= max_moves {
+    fail error.conflict("Void this entry, and make a new one.", code: "too_many_moves")
+  }
+
+  recorded = Stamp { by: tx.user_id, at: tx.now }
+  entry.moves.push(Move { tank: new.tank, reason: new.reason, recorded })
+  entry.is_approved = false  // What a supervisor approved was a loss from the other tank.
   state.entries.put((shift, number), entry)
 }
 
@@ -213,6 +247,14 @@ spec fn may_amend(state: State, tx: Tx, shift: Int, number: Int) -> Bool {
     and (entry.recorded.by == tx.user_id
       or state.shifts.row(shift)?.operator == tx.user_id
       or tx.role >= supervisor_role)
+}
+
+spec fn may_move(state: State, tx: Tx, shift: Int, number: Int, tank: Text) -> Bool {
+  entry = state.entries.row((shift, number)) else return false
+  may_amend(state, tx, shift, number)
+    and state.tanks.row(tank) is not none
+    and entry.tank() != tank
+    and entry.moves.size < 10
 }
 
 spec fn may_approve(state: State, tx: Tx, shift: Int, number: Int, litres: Volume) -> Bool {

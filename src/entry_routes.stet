@@ -6,7 +6,7 @@ import format
 import json { Json }
 import server/http { Created, Reply, Request, Response, SignedIn, Staff }
 import server/verbs { Verbs }
-import ./entries { NewApproval, NewCorrection, NewEntry, NewVoiding }
+import ./entries { NewApproval, NewCorrection, NewEntry, NewMove, NewVoiding }
 import ./paging { WantedPage }
 import ./records { Approval, Entry, Volume }
 import ./state { database, State }
@@ -15,6 +15,7 @@ pub fn add_routes(edit router: http.Router<Text>) {
   router.read("GET /shifts/:shift/entries", list)
   router.write("POST /shifts/:shift/entries", add)
   router.write("POST /shifts/:shift/entries/:number/correct", correct)
+  router.write("POST /shifts/:shift/entries/:number/move", move)
   router.write("POST /shifts/:shift/entries/:number/void", void)
   router.write("POST /shifts/:shift/entries/:number/approve", approve)
 }
@@ -70,6 +71,21 @@ fn correct(
     claim entries.correct(_, _, shift, number, new) called and entries.correct.calls.size == 1
 
     entries.correct(edit state, tx, shift, number, new)
+    http.json_of(200, saved_view(state, shift, number))
+  })
+}
+
+fn move(
+  caller: SignedIn<Text>,
+  request: Request,
+  shift: Int,
+  number: Int,
+  new: NewMove,
+) -> Response {
+  database.write(request, caller, (state, tx) => {
+    claim entries.move(_, _, shift, number, new) called and entries.move.calls.size == 1
+
+    entries.move(edit state, tx, shift, number, new)
     http.json_of(200, saved_view(state, shift, number))
   })
 }

@@ -92,6 +92,25 @@ test "any correction or voiding cancels an approval, which is still listed" {
   })
 }
 
+test "a move cancels an approval, even once the loss is moved back" {
+  with_first_shift(() => {
+    plant.add_tank("hypo")
+    record_loss()
+    expect approve("sam", 1, "10").status() == 200
+    for tank in ["hypo", "alum"] {
+      moved = plant.move("ann", 1, tank)
+      expect moved.json_at("is_approved") == "false" and moved.int_at("approvals.size") == 1
+      expect moved.text_at("note") == "Split hose"
+      expect plant.figures(["lost"], tank: each(0, 1)) == "0.000"
+    }
+
+    expect plant.move("ann", 1, "hypo").status() == 200
+    expect approve("sam", 1, "10").int_at("approvals.size") == 2
+    expect plant.figures(["lost"], tank: 0) == "0.000"
+    expect plant.figures(["lost"], tank: 1) == "10.000"
+  })
+}
+
 test "only a loss shows approvals, which outlast a restart and their supervisor's role" {
   with_first_shift(() => {
     ann = person("ann")

@@ -67,6 +67,8 @@ test "whatever fails, a handover happens entirely or not at all" {
 
 fn with_shift_on_offer(scene: fn()) {
   with_first_shift(() => {
+    plant.add_tank("hypo")
+    record("dip", "100", "hypo")
     offer_balanced_shift()
     scene()
   })
@@ -89,6 +91,7 @@ fn set_up_plant(name: Str) -> Customer {
   dose = json.object().put("kind", "dose").put("tank", "alum").put("litres", 1).put("note", name)
   expect ann.post("/shifts/{shift}/entries", dose.finish()).status() == 201
   expect ann.post("/shifts/{shift}/entries/1/correct", plant.correction_json).status() == 200
+  expect plant.move("ann", 1, "hypo", shift).status() == 200
   expect ann.post("/shifts/{shift}/entries/1/void", plant.voiding_json).status() == 200
 
   // The correction leaves this loss ready to be approved again.
@@ -97,6 +100,7 @@ fn set_up_plant(name: Str) -> Customer {
   expect ann.post("/shifts/{shift}/entries/2/correct", plant.correction_json).status() == 200
   record("dose", "1")
   record("dip", "90")
+  record("dip", "100", "hypo")
 
   expect plant.offer("sam", outgoing, shift).status() == 201
   expect plant.withdraw("sam", shift).status() == 204

@@ -68,6 +68,14 @@ pub fn approve(by: Str, number: Int, litres: Str, shift: Int = 1) -> Reply {
   person(by).post("/shifts/{shift}/entries/{number}/approve", "\{\"litres\":{litres}}")
 }
 
+pub fn move_json(tank: Str, reason: Str = "Wrong tank") -> Text {
+  json.object().put("tank", tank).put("reason", reason).finish()
+}
+
+pub fn move(by: Str, number: Int, tank: Str, shift: Int = 1) -> Reply {
+  person(by).post("/shifts/{shift}/entries/{number}/move", move_json(tank))
+}
+
 pub fn offer(by: Str, to: Str, shift: Int = 1) -> Reply {
   person(by).post("/shifts/{shift}/handovers", json.object().put("to", to).finish())
 }

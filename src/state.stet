@@ -68,6 +68,10 @@ pub State is saved_state.Stored {
       tx.keeps_rule("an entry is only ever added to", change.entries_are_only_added_to())
     proved require kept_nothing_hidden
 
+    kept_moved_volume =
+      tx.keeps_rule("a move keeps an existing entry's volume", change.moves_keep_the_volume())
+    proved require kept_moved_volume
+
     kept_only_while_open =
       tx.keeps_rule("only an open shift's entries change", change.entries_change_only_while_open())
     proved require kept_only_while_open
@@ -101,8 +105,10 @@ pub State is saved_state.Stored {
     kept_tanks_signed = tx.keeps_rule("a tank names who last changed it", change.tanks_are_signed())
     proved require kept_tanks_signed
 
-    kept_entries_signed =
-      tx.keeps_rule("an entry names who wrote, corrected or voided it", change.entries_are_signed())
+    kept_entries_signed = tx.keeps_rule(
+      "an entry names who wrote, corrected, moved or voided it",
+      change.entries_are_signed(),
+    )
     proved require kept_entries_signed
 
     kept_acceptance_true = tx.keeps_rule(

@@ -4,7 +4,7 @@ import ./account { Period, Run }
 import ./entries { NewCorrection, NewEntry, NewVoiding }
 import ./handover
 import ./people { operator_role, supervisor_role }
-import ./records { Approval, Correction, Kind, Litres, Note, Voiding, Volume }
+import ./records { Approval, Correction, Kind, Litres, Move, Note, Voiding, Volume }
 import ./shifts { Acceptance, Offer, Stage }
 
 // Returns the name of the rule that this edit breaks when `who` makes it, or none if it's allowed.
@@ -239,8 +239,8 @@ fn State.void_dose(edit self, recorded: Stamp) {
   @edit_dose(dose => dose.voided = Voiding { reason: "Twice", recorded })
 }
 
-test "an entry names who wrote, corrected or voided it" {
-  rule = "an entry names who wrote, corrected or voided it"
+test "an entry names who wrote, corrected, moved or voided it" {
+  rule = "an entry names who wrote, corrected, moved or voided it"
   expect broken_rule(with_dose(), "bo", s => s.record(:dose, 1)) == rule
 
   var corrected = with_dose()
@@ -533,6 +533,77 @@ test "an approval is of a loss's present volume, by someone who didn't write it"
   })
 
   expect while_voiding == rule
+}
+
+// ## Moves
+
+// Does to entry 1 what a move does, without any of its checks.
+fn State.force_move(edit self, recorded: Stamp, tank: Str = "hypo") {
+  @edit_dose(dose => dose.moves.push(Move { tank, reason: "Wrong tank", recorded }))
+}
+
+fn with_second_tank(take state: State) -> State {
+  state.tanks.insert("hypo", new_tank())
+  state
+}
+
+test "no move is ever hidden, and none changes an entry's kind or place" {
+  rule = "an entry is only ever added to"
+  var before = with_second_tank(with_dose())
+  before.force_move(stamp("ann"))
+  expect broken_rule(before, "ann", s => s.force_move(stamp("ann"), "alum")) is none
+  expect broken_rule(before, "ann", s => s.edit_dose(it => it.moves.clear())) == rule
+  expect broken_rule(before, "ann", s => s.edit_dose(it => it.moves[0].tank = "alum")) == rule
+  expect broken_rule(before, "ann", s => s.edit_dose(it => it.moves[0].reason = "Other")) == rule
+  expect broken_rule(before, "ann", s => s.edit_dose(it => it.original_tank = "hypo")) == rule
+
+  as_another_kind = broken_rule(before, "ann", state => {
+    state.force_move(stamp("ann"), "alum")
+    state.edit_dose(dose => dose.kind = :delivery)
+  })
+
+  to_the_end = broken_rule(before, "ann", state => {
+    state.force_move(stamp("ann"), "alum")
+    state.entries.insert((1, 2), state.entries.get((1, 1)) else panic("it was just moved"))
+    state.entries.remove((1, 1))
+  })
+
+  expect as_another_kind == rule and to_the_end == rule
+}
+
+test "a move keeps an existing entry's volume" {
+  rule = "a move keeps an existing entry's volume"
+  var before = with_second_tank(with_dose())
+  broken = broken_rule(before, "ann", state => {
+    state.force_move(stamp("ann"))
+    state.correct_dose(stamp("ann"))
+  })
+
+  expect broken == rule
+
+  before.force_move(stamp("ann"))
+  moved = try before.entries.get((1, 1))
+  expect broken_rule(before, "ann", s => s.entries.insert((1, 2), moved)) == rule
+}
+
+test "a move is signed, by someone responsible, to a tank that exists, in an open shift" {
+  before = with_second_tank(with_dose())
+  for forged in false_stamps("ann") {
+    expect broken_rule(before, "ann", s => s.force_move(forged))
+      == "an entry names who wrote, corrected, moved or voided it"
+  }
+
+  expect broken_rule(before, "cy", s => s.force_move(stamp("cy")))
+    == "only those responsible amend an entry"
+  expect broken_rule(before, "ann", s => s.force_move(stamp("ann"), "lime"))
+    == "an entry is for a tank that exists"
+  expect broken_rule(with_second_tank(with_offer()), "ann", s => s.force_move(stamp("ann")))
+    == "only an open shift's entries change"
+}
+
+test "an approval doesn't go with a loss to another tank" {
+  expect broken_rule(with_second_tank(with_approved_loss()), "ann", s => s.force_move(stamp("ann")))
+    == "only a supervisor approves a loss, and any other change cancels that"
 }
 
 // ## A full shift

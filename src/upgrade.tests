@@ -71,3 +71,17 @@ test "a journal from before moves keeps its figures, and its entries have no mov
     }
   })
 }
+
+test "a dose in the open shift of a journal from before moves can be moved" {
+  with_journal(before_moves, () => {
+    accepted = person("cy").get("/shifts/1").body
+    moved = plant.move("bo", 1, "alum-2", shift: 2)
+    expect moved.text_at("tank") == "alum-2" and moved.text_at("original_tank") == "alum-1"
+
+    start([])
+    expect person("cy").get("/shifts/2/entries").json_at("entries.0") == moved.body
+    expect figures(["dosed", "lost", "verdict"], tank: 0) == "0.000 8.000 balanced"
+    expect figures(["dosed", "lost", "verdict"], tank: 1) == "50.000 0.000 balanced"
+    expect person("cy").get("/shifts/1").body == accepted
+  })
+}

@@ -1,0 +1,124 @@
+// Two shifts on one server, with entries against the wrong tank. These are the owner's own cases.
+import server/scenarios { Reply, start, wait }
+import ./plant { account, entry_json, figures, move, person, record, refusal }
+
+with scenarios
+
+// Returns a line of these figures for each of the first two tanks.
+fn both(fields: [Str]) -> List<Text> { [figures(fields, tank: 0), figures(fields, tank: 1)] }
+
+fn enter(by: Str, shift: Int, kind: Str, litres: Str, tank: Str) -> Reply {
+  reply = person(by).post("/shifts/{shift}/entries", entry_json(kind, litres, tank))
+  expect reply.status() == 201
+  reply
+}
+
+fn correct_delivery(by: Str, litres: Int) -> Reply {
+  body = "\{\"litres\":{litres},\"reason\":\"Misread the docket\"}"
+  person(by).post("/shifts/2/entries/3/correct", body)
+}
+
+fn move_a_dose() {
+  dose = enter("ann", 1, "dose", "120", "alum-1")
+  record("dip", "998", "alum-1")
+  record("dip", "681", "alum-2")
+  expect both(["discrepancy"]) == ["118.000", "-119.000"]
+
+  wait(1h)
+  moved = move("ann", 1, "alum-2")
+  expect moved.status() == 200 and moved.int_at("number") == 1
+  expect moved.json_at("litres") == "120.000" and moved.text_at("kind") == "dose"
+  expect moved.json_at("recorded") == dose.json_at("recorded")
+  expect moved.text_at("tank") == "alum-2" and moved.text_at("original_tank") == "alum-1"
+  expect moved.int_at("moves.size") == 1 and moved.text_at("moves.0.tank") == "alum-2"
+  expect moved.text_at("moves.0.reason") == "Wrong tank"
+  expect moved.text_at("moves.0.recorded.by") == "ann"
+  expect moved.text_at("moves.0.recorded.at").contains("T10:")
+  expect both(["dosed", "discrepancy", "verdict"])
+    == ["0.000 -2.000 balanced", "120.000 1.000 balanced"]
+}
+
+fn try_bad_moves() {
+  ann = person("ann")
+  shift = ann.get("/shifts/1").body
+  expect refusal(move("cy", 1, "alum-1")) == "403 not_your_entry"
+  expect refusal(move("ann", 1, "alum-2")) == "409 same_tank"
+  expect refusal(move("ann", 1, "ferric")) == "422 unknown_tank"
+  expect ann.post("/shifts/1/entries/1/move", plant.move_json("alum-1", " ")).status() == 400
+  expect refusal(move("ann", 9, "alum-1")) == "404 not_found"
+
+  record("dose", "5", "alum-1")
+  expect ann.post("/shifts/1/entries/4/void", plant.voiding_json).status() == 200
+  expect refusal(move("ann", 4, "alum-2")) == "409 entry_void"
+  expect ann.get("/shifts/1").body == shift
+}
+
+fn hand_over() {
+  expect plant.offer("ann", to: "bo").status() == 201
+  expect refusal(move("ann", 1, "alum-1")) == "409 handover_pending"
+  expect plant.accept("bo").status() == 200
+  expect refusal(move("ann", 1, "alum-1")) == "409 shift_accepted"
+  expect account() == [
+    "1 to 1",
+    "alum-1 1 1000.000 0.000 0.000 0.000 -2.000 998.000",
+    "alum-2 1 800.000 0.000 120.000 0.000 1.000 681.000",
+  ]
+}
+
+fn swap_two_dips() {
+  _ = enter("bo", 2, "dip", "680", "alum-1")
+  _ = enter("bo", 2, "dip", "997", "alum-2")
+  expect move("bo", 1, "alum-2", shift: 2).status() == 200
+  expect figures(["verdict"], tank: 0) == "no_closing_dip"
+  expect figures(["closing_dip"], tank: 1) == "997.000"
+  expect move("bo", 2, "alum-1", shift: 2).status() == 200
+  expect both(["closing_dip", "discrepancy"]) == ["997.000 -1.000", "680.000 -1.000"]
+}
+
+fn move_a_delivery_twice() {
+  expect enter("cy", 2, "delivery", "500", "alum-1").int_at("number") == 3
+  expect move("cy", 3, "alum-2", shift: 2).status() == 200
+  expect figures(["closing_dip"], tank: 0) == "997.000"
+  expect figures(["delivered", "verdict"], tank: 1) == "500.000 no_closing_dip"
+
+  expect correct_delivery("cy", 450).status() == 200
+  plant.add_tank("alum-3", stock: "0")
+  moved = move("sam", 3, "alum-3", shift: 2)
+  expect moved.text_at("original_tank") == "alum-1" and moved.int_at("corrections.size") == 1
+  expect moved.json_at("original_litres") == "500.000" and moved.json_at("litres") == "450.000"
+  expect moved.int_at("moves.size") == 2
+  expect moved.text_at("moves.0.recorded.by") == "cy" and moved.text_at("moves.0.tank") == "alum-2"
+  expect moved.text_at("moves.1.recorded.by") == "sam" and moved.text_at("moves.1.tank") == "alum-3"
+
+  for is_restarted in [false, true] {
+    if is_restarted { start([]) }
+    expect figures(["expected_stock"], tank: 2) == "450.000"
+    expect figures(["delivered", "closing_dip"], tank: 1) == "0.000 680.000"
+    expect person("cy").get("/shifts/2/entries").json_at("entries.2") == moved.body
+  }
+}
+
+fn run_out_of_moves() {
+  for i in 0..8 {
+    expect move("bo", 3, ["alum-1", "alum-3"][i % 2], shift: 2).status() == 200
+  }
+
+  expect refusal(move("bo", 3, "alum-1", shift: 2)) == "409 too_many_moves"
+  corrected = correct_delivery("bo", 460)
+  expect corrected.json_at("litres") == "460.000" and corrected.text_at("tank") == "alum-3"
+  expect corrected.int_at("moves.size") == 10
+}
+
+test "doses, dips and deliveries are moved to the right tank, and keep their places" {
+  plant.with_server(() => {
+    plant.add_tank("alum-1", stock: "1000", tolerance: "5")
+    plant.add_tank("alum-2", stock: "800", tolerance: "5")
+    expect person("ann").post("/shifts", "").status() == 201
+    move_a_dose()
+    try_bad_moves()
+    hand_over()
+    swap_two_dips()
+    move_a_delivery_twice()
+    run_out_of_moves()
+  })
+}
