@@ -218,6 +218,7 @@ fn vouches_for(approval: Approval, entry: Entry) -> Bool {
     and approval.litres == entry.litres()
     and approval.recorded.by != entry.recorded.by
     and entry.corrections.all(correction => correction.recorded.by != approval.recorded.by)
+    and entry.moves.all(move => move.recorded.by != approval.recorded.by)
 }
 
 // ## Shifts and their handovers

@@ -203,9 +203,11 @@ pub fn approve(edit state: State, tx: Tx, shift: Int, number: Int, new: NewAppro
   }
 
   if entry.voided is not none { fail entry_void() }
-  if entry.recorded.by == tx.user_id or entry.corrections.any(it => it.recorded.by == tx.user_id) {
+  if entry.recorded.by == tx.user_id
+      or entry.corrections.any(it => it.recorded.by == tx.user_id)
+      or entry.moves.any(it => it.recorded.by == tx.user_id) {
     fail error.forbidden(
-      "Nobody approves a loss that they recorded or corrected.",
+      "Nobody approves a loss that they recorded, corrected or moved.",
       code: "own_loss",
     )
   }
@@ -266,7 +268,8 @@ spec fn may_approve(state: State, tx: Tx, shift: Int, number: Int, litres: Volum
     and not entry.is_approved
     and entry.litres() == litres
     and entry.recorded.by != tx.user_id
-    and every correction in entry.corrections { correction.recorded.by != tx.user_id }
+    and (every correction in entry.corrections { correction.recorded.by != tx.user_id })
+    and (every made in entry.moves { made.recorded.by != tx.user_id })
 }
 
 // A walk's `values` don't say whose they are, so this goes by way of `to_list`. Either one panics

@@ -111,6 +111,18 @@ test "a move cancels an approval, even once the loss is moved back" {
   })
 }
 
+test "nobody approves a loss that they have ever moved" {
+  with_first_shift(() => {
+    plant.add_tank("hypo")
+    record_loss()
+    expect plant.move("sam", 1, "hypo").status() == 200
+    expect refusal(approve("sam", 1, "10")) == "403 own_loss"
+    expect plant.move("ann", 1, "alum").status() == 200
+    expect refusal(approve("sam", 1, "10")) == "403 own_loss"
+    expect approve("sue", 1, "10").status() == 200
+  })
+}
+
 test "only a loss shows approvals, which outlast a restart and their supervisor's role" {
   with_first_shift(() => {
     ann = person("ann")

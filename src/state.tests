@@ -606,6 +606,16 @@ test "an approval doesn't go with a loss to another tank" {
     == "only a supervisor approves a loss, and any other change cancels that"
 }
 
+test "whoever moved a loss doesn't approve it" {
+  var before = with_second_tank(with_loss())
+  before.force_move(stamp("ann"))
+  expect broken_rule(before, "sam", s => s.force_approval(stamp("sam"))) is none
+
+  before.force_move(stamp("sam"), "alum")
+  expect broken_rule(before, "sam", s => s.force_approval(stamp("sam")))
+    == "an approval is of a loss's present volume, by someone who didn't write it"
+}
+
 // ## A full shift
 // Working out a shift's figures takes memory for each of its entries. So one that could grow
 // without end would at last be too large to hand over, and no later shift could start.
