@@ -127,6 +127,19 @@ pub fn correct(edit state: State, tx: Tx, shift: Int, number: Int, new: NewCorre
   state.entries.put((shift, number), entry)
 }
 
+// Returns whether a full shift has taken a dip past its limit that's now against this tank.
+fn has_extra_dip(state: State, shift: Int, tank: Str) -> Bool {
+  claim result == any number in 10_001..state.entries.count_in(:under(shift)) + 1 {
+    state.entries.row((shift, number)) is some(entry) and entry.tank() == tank
+  }
+
+  for number in max_entries + 1..state.entries.count_under(shift) + 1 {
+    if state.entries.get((shift, number)) is some(entry) and entry.tank() == tank { return true }
+  }
+
+  false
+}
+
 // Puts an entry against another tank. Its key stays, and so does its place among the others.
 pub fn move(edit state: State, tx: Tx, shift: Int, number: Int, new: NewMove) {
   claim state.entries.differs_only_at((old state).entries, (shift, number))
@@ -149,6 +162,14 @@ pub fn move(edit state: State, tx: Tx, shift: Int, number: Int, new: NewMove) {
 
   if entry.moves.size >= max_moves {
     fail error.conflict("Void this entry, and make a new one.", code: "too_many_moves")
+  }
+
+  // Moving a dip away makes room for another. That would never end if one tank could take them all.
+  if number > max_entries and has_extra_dip(state, shift, new.tank) {
+    fail error.conflict(
+      "This shift is full, and that tank has its closing dip. Correct the volume instead.",
+      code: "shift_full",
+    )
   }
 
   recorded = Stamp { by: tx.user_id, at: tx.now }
@@ -257,6 +278,7 @@ spec fn may_move(state: State, tx: Tx, shift: Int, number: Int, tank: Text) -> B
     and state.tanks.row(tank) is not none
     and entry.tank() != tank
     and entry.moves.size < 10
+    and (number <= 10_000 or not has_extra_dip(state, shift, tank))
 }
 
 spec fn may_approve(state: State, tx: Tx, shift: Int, number: Int, litres: Volume) -> Bool {

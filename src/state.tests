@@ -1,7 +1,7 @@
 // These tests break each rule in `State.rules` on purpose. The routes never do, so nothing else
 // would notice if a rule were weakened or removed.
 import ./account { Period, Run }
-import ./entries { NewCorrection, NewEntry, NewVoiding }
+import ./entries { NewCorrection, NewEntry, NewMove, NewVoiding }
 import ./handover
 import ./people { operator_role, supervisor_role }
 import ./records { Approval, Correction, Kind, Litres, Move, Note, Voiding, Volume }
@@ -625,12 +625,21 @@ type TankId = alum | hypo
 type Amount = Volume where it <= 1_000
 type NearLimit = Int where 9_999 <= it <= 10_003
 
-type Request = enter(TankId, Kind, Amount) | correct(NearLimit, Amount) | void(NearLimit)
+type Request =
+  | enter(TankId, Kind, Amount)
+  | correct(NearLimit, Amount)
+  | void(NearLimit)
+  | move(NearLimit, TankId)
+
 type Requests = [(Caller, Request); 16]
 
 fn Caller.tx(self) -> Tx {
   role = if self is :sam { supervisor_role } else { operator_role }
   saved_state.fake_tx(@name, Moment.epoch(), role)
+}
+
+fn State.move(edit self, by: Caller, number: Int, tank: TankId) {
+  entries.move(edit self, by.tx(), 1, number, NewMove { tank: tank.name, reason: "Wrong tank" })
 }
 
 // Sends a request to shift 1, which may refuse it.
@@ -648,11 +657,12 @@ fn State.send(edit self, by: Caller, request: Request) {
     :void(number) => {
       entries.void(edit self, tx, 1, number, NewVoiding { reason: "Twice" }) catch _ {}
     }
+    :move(number, tank) => @move(by, number, tank) catch _ {}
   }
 }
 
-test "a shift always stays within its limit, and can be handed over" (requests: Requests) {
-  set_time_limit(120s)
+// Returns a State whose first shift has room for one more entry.
+fn with_nearly_full_shift() -> State {
   var state = State {}
   for tank in TankId.all {
     state.tanks.insert(tank.name, Tank { ..new_tank(), tolerance: 1_000_000_000 })
@@ -660,6 +670,26 @@ test "a shift always stays within its limit, and can be handed over" (requests: 
 
   state.start_next_shift("ann", Moment.epoch())
   for _ in 0..9_999 { state.record(:dose, 0) }
+  state
+}
+
+test "a full shift's extra dip moves only to a tank that has none" {
+  var state = with_nearly_full_shift()
+  state.send(:ann, :enter(:alum, :dose, 0))
+  state.send(:ann, :enter(:alum, :dip, 100))
+  state.move(:ann, 10_001, :hypo)
+  state.send(:ann, :enter(:alum, :dip, 100))
+  expect state.move(:sam, 10_001, :alum) fails error.Error { status: 409, .. }
+  expect state.move(:sam, 10_002, :hypo) fails error.Error { status: 409, .. }
+
+  // An earlier entry can still be moved, and it stays before both dips.
+  state.move(:ann, 10_000, :hypo)
+  expect state.current_balances().all(balance => balance.closing_dip == 100)
+}
+
+test "a shift always stays within its limit, and can be handed over" (requests: Requests) {
+  set_time_limit(120s)
+  var state = with_nearly_full_shift()
 
   // After each request, Ann enters any closing dips that the shift lacks.
   for (by, request) in requests {
