@@ -151,3 +151,19 @@ test "when two approvals race a correction, the new volume is never left approve
     expect saved.int_at("entries.0.approvals.size") == statuses[..2].count(it => it == 200)
   })
 }
+
+test "when two moves race an approval, the loss is moved once, and counts at most for its new tank" {
+  with_first_shift(() => {
+    plant.add_tank("hypo")
+    record_loss()
+    replies = simulate(only: [], () => tasks.map_index(3, i => {
+      if i < 2 { plant.move(["ann", "sue"][i], 1, "hypo") } else { approve("sam", 1, "10") }
+    }))
+
+    expect replies[..2].map(it => it.status()).sorted() == [200, 409]
+    expect person("cy").get("/shifts/1/entries").int_at("entries.0.moves.size") == 1
+    is_approved_after = replies[2].text_at("tank") == "hypo"
+    expect plant.figures(["lost"], tank: 0) == "0.000"
+    expect plant.figures(["lost"], tank: 1) == if is_approved_after { "10.000" } else { "0.000" }
+  })
+}

@@ -32,6 +32,22 @@ test "when a dose races a handover, it's either counted or refused" {
   })
 }
 
+test "when a move races a handover, it's either counted or refused" {
+  with_first_shift(() => {
+    plant.add_tank("hypo")
+    record("dose", "10")
+    record("dip", "90")
+    record("dip", "100", "hypo")
+    statuses = simulate(only: [], () => tasks.map_index(2, i => {
+      if i == 0 { return plant.move("sam", 1, "hypo").status() }
+      expect plant.offer("ann", to: "bo").status() == 201
+      plant.accept("bo").status()
+    }))
+
+    expect statuses == [200, 409] or statuses == [409, 200]
+  })
+}
+
 test "of two acceptances and a withdrawal at once, only one succeeds" {
   with_first_shift(() => {
     offer_balanced_shift()

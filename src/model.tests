@@ -13,6 +13,7 @@ type Step =
   | enter(Person, TankId, Kind, Amount)
   | dip_both(Amount, Amount)  // This reads what each tank should hold, less 1, plus the amount.
   | correct(Person, u8, Amount)
+  | move(Person, u8, TankId)
   | void(Person, u8)
   | approve(Person, u8, Amount?)   // With no amount, it names the entry's present volume.
   | spill(Person, TankId, Amount)  // a loss, which Sue tries to approve at once
@@ -24,18 +25,22 @@ type Steps = List<Step> where it.size <= 24
 
 data Line {
   author: Person,
+  first_tank: TankId,
   tank: TankId,
   kind: Kind,
   first_litres: Int,
   litres: Int,
   corrected_by: List<Person> = [],
+  moves: List<(Person, TankId)> = [],
   voided_by: Person? = none,
   approvals: List<(Person, Int)> = [],
-  corrections_when_approved: Int? = none,
+  changes_when_approved: Int? = none,
 }
 
+fn Line.changed_by(self) -> List<Person> { @corrected_by + @moves.map(((by, _)) => by) }
+
 fn Line.is_approved(self) -> Bool {
-  @voided_by is none and @corrections_when_approved == @corrected_by.size
+  @voided_by is none and @changes_when_approved == @changed_by().size
 }
 
 data Figures { opening: Int, delivered: Int, dosed: Int, lost: Int, unexplained: Int, closing: Int }
@@ -89,7 +94,7 @@ fn Model.enter(edit self, author: Person, tank: TankId, kind: Kind, litres: Int)
 
   expect person(author.name).post("/shifts/{@shift}/entries", body).int_at("number")
     == @lines.size + 1
-  @lines.push(Line { author, tank, kind, first_litres: litres, litres })
+  @lines.push(Line { author, first_tank: tank, tank, kind, first_litres: litres, litres })
 }
 
 // Tries to correct one of the entries, or to void it if `litres` is none.
@@ -122,6 +127,24 @@ fn Model.amend(edit self, by: Person, choice: u8, litres: Int?) {
   }
 }
 
+fn Model.move(edit self, by: Person, at: Int, tank: TankId) {
+  reply = plant.move(by.name, at + 1, tank.name, @shift)
+  edit line = @lines[at]
+  if not [line.author, @operator, :sam, :sue].has(by) {
+    expect plant.refusal(reply) == "403 not_your_entry"
+  } else if line.voided_by is not none {
+    expect plant.refusal(reply) == "409 entry_void"
+  } else if line.tank == tank {
+    expect plant.refusal(reply) == "409 same_tank"
+  } else if line.moves.size == 10 {
+    expect plant.refusal(reply) == "409 too_many_moves"
+  } else {
+    expect reply.status() == 200
+    line.tank = tank
+    line.moves.push((by, tank))
+  }
+}
+
 fn Model.approve(edit self, by: Person, at: Int, named_litres: Int?) {
   edit line = @lines[at]
   litres = named_litres else line.litres
@@ -132,7 +155,7 @@ fn Model.approve(edit self, by: Person, at: Int, named_litres: Int?) {
     expect plant.refusal(reply) == "409 not_a_loss"
   } else if line.voided_by is not none {
     expect plant.refusal(reply) == "409 entry_void"
-  } else if line.author == by or line.corrected_by.has(by) {
+  } else if line.author == by or line.changed_by().has(by) {
     expect plant.refusal(reply) == "403 own_loss"
   } else if line.is_approved() {
     expect plant.refusal(reply) == "409 already_approved"
@@ -141,7 +164,7 @@ fn Model.approve(edit self, by: Person, at: Int, named_litres: Int?) {
   } else {
     expect reply.status() == 200
     line.approvals.push((by, litres))
-    line.corrections_when_approved = line.corrected_by.size
+    line.changes_when_approved = line.changed_by().size
   }
 }
 
@@ -200,6 +223,9 @@ fn Model.run(edit self, step: Step) {
       @enter(:bo, :hypo, :dip, max(@expected(:hypo) - @lost(:hypo) - 1 + hypo, 0))
     }
     :correct(by, choice, litres) => @amend(by, choice, litres)
+    :move(by, choice, tank) => if not @lines.is_empty() {
+      @move(by, Int(choice) % @lines.size, tank)
+    }
     :void(by, choice) => @amend(by, choice, none)
     :approve(by, choice, litres) => if not @lines.is_empty() {
       @approve(by, Int(choice) % @lines.size, litres)
@@ -228,6 +254,11 @@ fn Line.expect_shown_as(self, entry: json.Node) {
   expect entry.at("litres").json() == "{@litres}.000"
   expect entry.at("corrections").items().map(it => it.at("recorded").at("by").text())
     == @corrected_by.map(by => "{by.name}")
+  expect entry.at("original_tank").text() == @first_tank.name
+  expect entry.at("moves")
+      .items()
+      .map(it => "{it.at("recorded").at("by").text()} {it.at("tank").text()}")
+    == @moves.map(((by, tank)) => "{by.name} {tank.name}")
   expect entry.at("voided").at("recorded").at("by").opt_text() == @voided_by.map(by => "{by.name}")
   if @kind is not :loss { return }
 

@@ -12,6 +12,7 @@ fn Write.send(self, key: Str = "key") -> Reply {
 }
 
 const correction = Write { by: "ann", path: "/shifts/1/entries/1/correct", body: correction_json }
+const move = Write { by: "ann", path: "/shifts/1/entries/1/move", body: plant.move_json("hypo") }
 const offer = Write { by: "ann", path: "/shifts/1/handovers", body: `{"to":"bo"}` }
 
 // Returns a shift's work, which uses every route that writes. Some of it undoes what came earlier,
@@ -25,12 +26,16 @@ fn whole_shift() -> List<Write> {
     Write { by: "ann", path: "/shifts/1/entries", body: entry_json("dose", "21") },
     correction,
     Write { ..correction, body: `{"litres":10,"reason":"Misread it again"}` },
+    Write { by: "sam", path: "/tanks", body: plant.tank_json("hypo") },
+    move,
+    Write { ..move, body: plant.move_json("alum") },
     Write { by: "bo", path: "/shifts/1/entries", body: entry_json("delivery", "5") },
     Write { by: "bo", path: "/shifts/1/entries/2/void", body: voiding_json },
     Write { by: "bo", path: "/shifts/1/entries", body: plant.loss_json("12") },
     Write { by: "sam", path: "/shifts/1/entries/3/approve", body: `{"litres":12}` },
     Write { ..correction, path: "/shifts/1/entries/3/correct" },
     Write { by: "ann", path: "/shifts/1/entries", body: entry_json("dip", "90") },
+    Write { by: "ann", path: "/shifts/1/entries", body: entry_json("dip", "100", "hypo") },
     offer,
     Write { by: "bo", path: "/shifts/1/handovers/1/withdraw" },
     offer,
@@ -55,7 +60,7 @@ test "a retry of any write, however late, gets the first reply and changes nothi
       journal = read_journal()
 
       // All of these take less than the day that a key lasts.
-      wait(80m)
+      wait(65m)
       power_loss()
       start([])
       for i, first in replies {
@@ -82,6 +87,15 @@ test "whatever fails, a correction is made once" {
     record("dose", "21")
     send_through_failures(correction, 200)
     expect person("cy").get("/shifts/1/entries").int_at("entries.0.corrections.size") == 1
+  })
+}
+
+test "whatever fails, a move is made once" {
+  with_first_shift(() => {
+    plant.add_tank("hypo")
+    record("dose", "21")
+    send_through_failures(move, 200)
+    expect person("cy").get("/shifts/1/entries").int_at("entries.0.moves.size") == 1
   })
 }
 
