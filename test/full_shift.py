@@ -18,6 +18,10 @@ def record(kind, tank, status=201):
     return call("ann", "POST", "/shifts/1/entries", entry, status)
 
 
+def move(number, tank, status=200):
+    return call("ann", "POST", f"/shifts/1/entries/{number}/move", {"tank": tank, "reason": LONGEST_TEXT}, status)
+
+
 def fill(tank):
     """Returns the number of the tank's last entry, which is a loss."""
     for kind in ["delivery", "dose"] * 24 + ["delivery", "loss"]:
@@ -43,18 +47,25 @@ try:
     # The shift is full, and takes only its closing dips.
     for kind in ["dose", "loss"]:
         assert record(kind, TANKS[0], 409)["error"] == "shift_full"
-    for name in TANKS:
+    for name in TANKS[:-1]:
         record("dip", name)
+
+    # One of those can be moved to a tank that has none, and its first tank then takes another.
+    move(10_001, TANKS[-1])
+    record("dip", TANKS[0])
     assert record("dip", TANKS[0], 409)["error"] == "shift_full"
 
-    # Voiding one of those dips would make room for another, and so on without end.
+    # Voiding one of those dips, or moving it to join another, would make room for more without end.
+    assert move(10_001, TANKS[0], 409)["error"] == "shift_full"
     for who in ["ann", "sam"]:
         refusal = call(who, "POST", "/shifts/1/entries/10001/void", {"reason": "Misread"}, 409)
         assert refusal["error"] == "shift_full"
     assert record("dip", TANKS[0], 409)["error"] == "shift_full"
     call("ann", "POST", "/shifts/1/entries/10001/correct", {"litres": MOST_LITRES, "reason": "Misread"})
 
-    # Its losses can still be approved, and that needs no new dips.
+    # Its losses can still be moved and approved, and that needs no new dips.
+    for number, name in zip(losses, reversed(TANKS)):
+        assert move(number, name)["tank"] == name
     for number in losses:
         assert call("sam", "POST", f"/shifts/1/entries/{number}/approve", {"litres": MOST_LITRES})["is_approved"]
 
