@@ -1,0 +1,29 @@
+# Reviews
+
+## 2027-01-06, at 24be682, after moves were added
+**No bug found.**
+
+### For the owner to decide
+Each of these was seen on the built server, and is either documented or left open by the tickets. The most serious is first.
+
+1. **Should an approval name the tank?** A supervisor can approve a loss from a tank that they never looked at.
+   - `alum-1` opens with 1000 litres and `alum-2` with 800, each with a tolerance of 5. Ann records a loss of 300 from `alum-1`, and dips of 1000 and 500. Before Sam's approval, `{"litres":300}`, arrives, she moves the loss to `alum-2`.
+   - He gets 200, the handover is accepted, and the account has 300 lost from `alum-2`, with nothing unexplained. Only the entry in the reply tells him. He can't say which tank he means, since adding `"tank":"alum-1"` gets 400.
+   - Likewise, if he approves first and she then moves it, a resend of his request with no idempotency key approves it for the new tank.
+   - Had she changed the volume, he'd have got `loss_changed`. This is the harm that the first open question in NOTES.md sets out to prevent. If the answer there is that an approval is for one tank, this needs a fix.
+2. **May a dip be moved to a tank that was set up after it was taken?** Ann dips a tank twice, at 1000. Sam then sets up `hypo`, another chemical, with 1000, and Ann moves the second dip there. Both are `balanced` and the shift is accepted, though `hypo`'s closing dip is older than the tank's record. The ticket allows it, and the move shows in the entries, but not in the shift's figures.
+3. **Should the server start from a journal that was cut short?** After 21 entries and a handover, I killed the server and cut `state.1` at the end of an earlier write. It started with no warning, with shift 1 open again and 20 entries. A cut within a write is logged, or refused. After a clean stop it refused every cut that I tried, which is safer than README.md says.
+4. **Should an account refuse a parameter that it doesn't know?** `GET /account?from=2030-01-01T00:00:00Z`, or a misspelt `since`, gets 200 with the whole journal's totals. An empty `since` is refused to prevent just that, and so is an unknown field in a body.
+5. **Should the only supervisor be warned before moving a loss?** Sam moves Ann's loss, and then gets `own_loss`, so nobody can approve it. Someone has to void it, record it again and dip again, which is the work that moves were meant to save. This is part of the first open question in NOTES.md.
+6. **Should a full shift's extra dip take more than ten corrections?** The eleventh gets "Void this entry, and make a new one", but voiding it and dipping again both get `shift_full`. The eleventh move gives the same advice. It takes a shift of 10,000 entries, so it's unlikely.
+
+### What I tried
+All of it was on the built server, and gave the right answers, apart from the above.
+- 20,000 random steps by five people, with restarts, against a separate model of the refusals, figures, moves, accepted shifts and account. They included dips at the tolerance and a millilitre past it.
+- Strangers on every route, and the wrong role. Odd JSON, volumes, paths, cursors and times. Blank, zero-width and 500-byte reasons and notes.
+- Eight copies of a move at once, with and without a key, and moves that race approvals. Retries after a restart, after 20,000 other keys, and of an acceptance with 200 tanks.
+- Five kills while 16 callers recorded and moved entries. None of the 2,280 confirmed moves was lost.
+- A journal file that was damaged, removed or replaced while in use, a folder reached through a link, a second server on one folder, and both old journals in test/.
+- Moves in a full shift. The largest shift, as in slow/largest_shift.py but with 64-byte names and a restart, was accepted in 0.22 s. With 16 readers at once, the server peaked at 1.6 GB.
+
+I didn't try a full disk, a clock that's set back, or ten years of shifts.
