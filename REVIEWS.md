@@ -27,3 +27,31 @@ All of it was on the built server, and gave the right answers, apart from the ab
 - Moves in a full shift. The largest shift, as in slow/largest_shift.py but with 64-byte names and a restart, was accepted in 0.22 s. With 16 readers at once, the server peaked at 1.6 GB.
 
 I didn't try a full disk, a clock that's set back, or ten years of shifts.
+
+## 2027-01-06, at 82ed94a, where the review above didn't look
+**No bug found.** The six questions above still stand.
+
+### For the owner to decide
+The first three need a wrong clock, and were seen in scenes that run the server on a simulated one. The last was seen on the built server.
+
+7. **Should an account warn that it covers shifts from outside its period?** One wrong time can turn a past month into a year.
+   - Shift 1 is accepted in March 2027, and that month's account has 1 litre dosed. Twelve more shifts follow, up to March 2028. The clock is then a year slow while shift 14 is accepted, and is put right.
+   - March 2027's account now covers shifts 1 to 14, with 14 litres dosed. It stays so, since an accepted shift never changes, and only the shift numbers and the count hint at it.
+   - That's the rule in NOTES.md, which the owner chose. But "a shift between them can then be in two months' accounts" may not suggest a year of them.
+8. **May a shift fall between two months' accounts?** Shift 2 is accepted on 31 March and shift 4 on 1 April, and the clock is a year fast for shift 3. March has shifts 1 and 2, and closes at 98 litres. April has shift 4, and opens at 97. They have 3 litres dosed between them, but one account of both months has 4. Each follows the rule, but NOTES.md warns only of a shift that's counted twice.
+9. **Should README.md say that a retry's day goes by the server's clock?** Ann records a dose with a key while the clock is two days slow. It's put right, she retries at once, and the dose is recorded again, as entry 2. That's how the store expires keys, and the clock has to jump a day between the two tries, so it's unlikely.
+10. **May a shift be handed over before any tank is set up?** It's accepted with no dips, and counts in the account as a shift with no tanks. That meets the spec, but NOTES.md doesn't mention it.
+
+### What I tried
+All of it gave the right answers, apart from the above. It was on the built server, unless it says that it was a scene.
+- **A full or failing disk,** while eight callers recorded doses: a limit on the file's size, and writes and syncs made to fail. No confirmed dose was lost, no refused one was saved, writes resumed by themselves, and retries left just one of each. In a scene, an acceptance on a full disk left the shift on offer, and worked later.
+- **Too little memory.** At 24 MB, writes got 507 and reading the shift got 503. The server stayed up.
+- **Upgrades** from builds of 1ef5b77, 02d368a and 2c84a41, stopped cleanly or killed with a shift on offer, and with kills during the new release's start. The figures, entries, offer and idempotency keys all carried over. Each old build refused the journal once it had a move, and left it unharmed.
+- **Backups.** Twelve plain copies of the folder, taken under load, all opened with every entry that had been confirmed.
+- **Ten years,** by slow/ten_years.py. The whole account took 0.05 s, and at most 0.3 s with 16 callers.
+- **The largest shift, with names of 255 bytes,** the most that `TOKENS` allows. After a restart it was accepted in 0.59 s. The store's guide gives a change about 1 s, so a much slower machine may refuse it.
+- **Races.** 300 rounds of an acceptance, a withdrawal, a tighter tolerance and a read, all at once.
+- **Keys:** one key from two people, and empty or 5,000-byte ones. In a scene, a retry with the clock set back, and one after 23 hours and a power loss.
+- **Odd input:** names in `TOKENS`, volumes with exponents or 5,000 digits, control characters in notes, times with offsets or microseconds, a tank's history in pages, a proxy's headers, and 3,000 wrong tokens before a good one.
+
+The disk faults were simulated or injected, and no real disk was filled. I didn't go over what README.md calls proved, since the issue left that out.
