@@ -64,8 +64,9 @@ pub fn loss_json(litres: Str, tank: Str = "alum", note: Str = "Split hose") -> T
 pub const correction_json = `{"litres":12,"reason":"Misread the meter"}`
 pub const voiding_json = `{"reason":"Entered twice"}`
 
-pub fn approve(by: Str, number: Int, litres: Str, shift: Int = 1) -> Reply {
-  person(by).post("/shifts/{shift}/entries/{number}/approve", "\{\"litres\":{litres}}")
+pub fn approve(by: Str, number: Int, litres: Str, shift: Int = 1, tank: Str? = none) -> Reply {
+  named = if tank is some(name) { ",\"tank\":{json.quote(name)}" } else { "" }
+  person(by).post("/shifts/{shift}/entries/{number}/approve", "\{\"litres\":{litres}{named}}")
 }
 
 pub fn move_json(tank: Str, reason: Str = "Wrong tank") -> Text {
