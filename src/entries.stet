@@ -21,7 +21,10 @@ pub data NewEntry is Json { kind: Kind, tank: TankName, litres: Volume, note: No
 pub data NewCorrection is Json { litres: Volume, reason: Reason }
 pub data NewMove is Json { tank: TankName, reason: Reason }
 pub data NewVoiding is Json { reason: Reason }
-pub data NewApproval is Json { litres: Volume }
+
+// The loss as the supervisor read it. It may have been corrected or moved since.
+pub data NewApproval { litres: Volume, tank: TankName? }
+pub NewApproval is Json { null_is_none = false }
 
 // A full shift still takes the dips that it lacks, or it could never be handed over.
 fn is_needed_dip(state: State, new: NewEntry) -> Bool {
@@ -204,7 +207,6 @@ pub fn void(edit state: State, tx: Tx, shift: Int, number: Int, new: NewVoiding)
   state.entries.put((shift, number), entry)
 }
 
-// `new.litres` is the volume that the supervisor read, which may have been corrected since.
 pub fn approve(edit state: State, tx: Tx, shift: Int, number: Int, new: NewApproval) {
   claim state.entries.differs_only_at((old state).entries, (shift, number))
   claim if succeeds {
@@ -214,7 +216,14 @@ pub fn approve(edit state: State, tx: Tx, shift: Int, number: Int, new: NewAppro
       and entry == Entry { ..was, approvals: entry.approvals, is_approved: true }
   }
 
-  claim succeeds == may_approve(old state, tx, shift, number, new.litres)
+  // The harm to rule out is writing off stock that the supervisor didn't mean to.
+  claim if succeeds {
+    state.entries.row((shift, number)) is some(entry)
+      and entry.litres() == new.litres
+      and can_only_mean(new, entry, entry.tank())
+  }
+
+  claim succeeds == may_approve(old state, tx, shift, number, new)
 
   if tx.role < supervisor_role { fail error.forbidden() }
   _ = state.open_shift(shift)
@@ -281,17 +290,24 @@ spec fn may_move(state: State, tx: Tx, shift: Int, number: Int, tank: Text) -> B
     and (number <= 10_000 or not has_extra_dip(state, shift, tank))
 }
 
-spec fn may_approve(state: State, tx: Tx, shift: Int, number: Int, litres: Volume) -> Bool {
+spec fn may_approve(state: State, tx: Tx, shift: Int, number: Int, new: NewApproval) -> Bool {
   entry = state.entries.row((shift, number)) else return false
   is_open(state, shift)
     and tx.role >= supervisor_role
     and entry.kind is :loss
     and entry.voided is none
     and not entry.is_approved
-    and entry.litres() == litres
+    and entry.litres() == new.litres
+    and (if new.tank is some(named) { named == entry.tank() } else { entry.moves.is_empty() })
     and entry.recorded.by != tx.user_id
     and (every correction in entry.corrections { correction.recorded.by != tx.user_id })
     and (every made in entry.moves { made.recorded.by != tx.user_id })
+}
+
+// A supervisor who names no tank may have read the loss at any time since it was recorded.
+spec fn can_only_mean(new: NewApproval, loss: Entry, tank: Str) -> Bool {
+  if new.tank is some(named) { return named == tank }
+  loss.original_tank == tank and every made in loss.moves { made.tank == tank }
 }
 
 // A walk's `values` don't say whose they are, so this goes by way of `to_list`. Either one panics

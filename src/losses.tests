@@ -167,3 +167,45 @@ test "when two moves race an approval, the loss is moved once, and counts at mos
     expect plant.figures(["lost"], tank: 1) == if is_approved_after { "10.000" } else { "0.000" }
   })
 }
+
+// ## An approval that arrives late
+
+type TankId = alum | hypo
+type Amount = Int where 9 <= it <= 11
+type Amendment = move(TankId) | correct(Amount)
+type Amendments = List<Amendment> where it.size <= 4
+
+// Has Ann amend entry 1. A move to the tank that it's already against is refused.
+fn amend(amendments: Amendments) {
+  for amendment in amendments {
+    match amendment {
+      :move(tank) => _ = plant.move("ann", 1, tank.name)
+      :correct(litres) => {
+        body = "\{\"litres\":{litres},\"reason\":\"Measured again\"}"
+        expect person("ann").post("/shifts/1/entries/1/correct", body).status() == 200
+      }
+    }
+  }
+}
+
+test "an approval writes off what its supervisor read, or nothing" (
+  earlier: Amendments,
+  later: Amendments,
+  names_tank: Bool,
+) {
+  with_first_shift(() => {
+    plant.add_tank("hypo")
+    record_loss()
+    amend(earlier)
+    seen = person("sam").get("/shifts/1/entries")
+    (litres, tank) = (seen.json_at("entries.0.litres"), seen.text_at("entries.0.tank"))
+    amend(later)
+
+    status = approve("sam", 1, litres, tank: if names_tank { tank[..] } else { none }).status()
+    if names_tank and later.is_empty() { expect status == 200 }
+    for i, id in TankId.all {
+      is_approved = status == 200 and id.name == tank
+      expect plant.figures(["lost"], tank: i) == if is_approved { litres } else { "0.000" }
+    }
+  })
+}

@@ -15,8 +15,8 @@ type Step =
   | correct(Person, u8, Amount)
   | move(Person, u8, TankId)
   | void(Person, u8)
-  | approve(Person, u8, Amount?)   // With no amount, it names the entry's present volume.
-  | spill(Person, TankId, Amount)  // a loss, which Sue tries to approve at once
+  | approve(Person, u8, Amount?, TankId?)  // With no amount, it names the entry's present volume.
+  | spill(Person, TankId, Amount)          // a loss, which Sue tries to approve at once
   | set_tolerance(TankId, Amount)
   | hand_over(Person, Person)  // an offer to the first, which the second tries to accept
   | crash
@@ -145,10 +145,10 @@ fn Model.move(edit self, by: Person, at: Int, tank: TankId) {
   }
 }
 
-fn Model.approve(edit self, by: Person, at: Int, named_litres: Int?) {
+fn Model.approve(edit self, by: Person, at: Int, named_litres: Int?, tank: TankId?) {
   edit line = @lines[at]
   litres = named_litres else line.litres
-  reply = plant.approve(by.name, at + 1, "{litres}", @shift)
+  reply = plant.approve(by.name, at + 1, "{litres}", @shift, tank?.name)
   if by is :ann | :bo {
     expect plant.refusal(reply) == "403 forbidden"
   } else if line.kind is not :loss {
@@ -159,7 +159,9 @@ fn Model.approve(edit self, by: Person, at: Int, named_litres: Int?) {
     expect plant.refusal(reply) == "403 own_loss"
   } else if line.is_approved() {
     expect plant.refusal(reply) == "409 already_approved"
-  } else if litres != line.litres {
+  } else if litres != line.litres or (tank is some(named) and named != line.tank) {
+    expect plant.refusal(reply) == "409 loss_changed"
+  } else if tank is none and not line.moves.is_empty() {
     expect plant.refusal(reply) == "409 loss_changed"
   } else {
     expect reply.status() == 200
@@ -227,12 +229,12 @@ fn Model.run(edit self, step: Step) {
       @move(by, Int(choice) % @lines.size, tank)
     }
     :void(by, choice) => @amend(by, choice, none)
-    :approve(by, choice, litres) => if not @lines.is_empty() {
-      @approve(by, Int(choice) % @lines.size, litres)
+    :approve(by, choice, litres, tank) => if not @lines.is_empty() {
+      @approve(by, Int(choice) % @lines.size, litres, tank)
     }
     :spill(by, tank, litres) => {
       @enter(by, tank, :loss, litres)
-      @approve(:sue, @lines.size - 1, none)
+      @approve(:sue, @lines.size - 1, none, none)
     }
     :set_tolerance(tank, litres) => {
       body = json.object().put("tolerance", litres).finish()
