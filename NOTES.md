@@ -1,7 +1,6 @@
 # Notes
 
 ## Open questions
-- **Should moving a loss count as correcting it?** The ticket for moves doesn't mention approvals. If one went with the loss, an operator could write off stock from a tank that no supervisor had looked at. So a move cancels the approval, and whoever moved a loss gets `own_loss`, as if they'd corrected it (rule 16). So where there's one supervisor, an operator should make the move.
 - **May a full shift refuse a move?** The ticket lists no such refusal. But if the dips that a full shift takes past its limit could all be moved to one tank, each would make room for another, without end, against rule 14. So moving one of them to a tank that already has one gets `shift_full`. If two of them were swapped, correct their volumes.
 
 ## Rules that must always hold
@@ -25,13 +24,16 @@
 18. Every account adds up, for each tank: `opening_stock` + `delivered` − `dosed` − `lost` + `unexplained` = `closing_stock`.
 19. An entry never counts for any tank but its present one.
 20. A move never changes an entry's kind, volume or place, and no move is ever hidden.
+21. A new approval counts only for the tank and the volume that its supervisor meant.
 
 ## Other rules
 - A closing dip needn't be recent. One from the start of a shift closes a tank that has had no entry since.
 - One supervisor may widen a tolerance, and then offer or accept the shift.
 - A tank can't be taken out of service, so it needs a dip in every shift, even if it's empty or was set up by mistake.
 - A loss that isn't approved doesn't itself stop a handover. Once its shift is accepted, it can never be approved.
-- An approval stands if its supervisor later loses that role.
+- An approval stands if its supervisor later loses that role. One that an earlier release saved stands too, though it named no tank.
+- Whoever moved a loss gets `own_loss`, even if they're the plant's only supervisor. So there, an operator should make the move.
+- A loss that was moved back to its first tank has still been moved, so its approval has to name the tank. A `tank` that's null or badly formed gets 400.
 - If several refusals fit an approval, it gets the first of `forbidden`, `handover_pending` or `shift_accepted`, `not_a_loss`, `entry_void`, `own_loss`, `already_approved` and `loss_changed`.
 - Only a loss shows `is_approved` and `approvals`.
 - If the server's clock was set back, an account covers every shift from the first that was accepted in the period to the last, so that it adds up. A shift between them can then be in two months' accounts.

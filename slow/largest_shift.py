@@ -21,8 +21,8 @@ def add_loss(i):
     call("sam", "POST", f"{path}/approve", {"litres": 1})
     for step in range(1, 11):
         for action, body in [("correct", {"litres": 1}), ("move", {"tank": TANKS[(i + step) % 200]})]:
-            call("ann", "POST", f"{path}/{action}", {**body, "reason": LONGEST_TEXT})
-            call("sam", "POST", f"{path}/approve", {"litres": 1})
+            amended = call("ann", "POST", f"{path}/{action}", {**body, "reason": LONGEST_TEXT})
+            call("sam", "POST", f"{path}/approve", {"litres": 1, "tank": amended["tank"]})
 
 
 def timed(what, *request):

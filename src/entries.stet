@@ -250,6 +250,14 @@ pub fn approve(edit state: State, tx: Tx, shift: Int, number: Int, new: NewAppro
     fail error.conflict("That isn't the loss's present volume.", code: "loss_changed")
   }
 
+  if new.tank is none and not entry.moves.is_empty() {
+    fail error.conflict("That loss has been moved, so name its tank.", code: "loss_changed")
+  }
+
+  if new.tank is some(tank) and tank != entry.tank() {
+    fail error.conflict("That isn't the loss's present tank.", code: "loss_changed")
+  }
+
   recorded = Stamp { by: tx.user_id, at: tx.now }
   entry.approvals.push(Approval { litres: new.litres, recorded })
   entry.is_approved = true

@@ -65,6 +65,19 @@ test "a supervisor approves a loss at its present volume, in an open shift" {
   })
 }
 
+test "an approval may name the tank of a loss that was never moved, and has to spell it well" {
+  with_first_shift(() => {
+    record_loss()
+    for tank in ["null", "1", `""`, `"Alum"`, "\"{"x".repeat(41)}\""] {
+      body = "\{\"litres\":10,\"tank\":{tank}}"
+      expect person("sam").post("/shifts/1/entries/1/approve", body).status() == 400
+    }
+
+    expect refusal(approve("sam", 1, "10", tank: "hypo")) == "409 loss_changed"
+    expect approve("sam", 1, "10", tank: "alum").status() == 200
+  })
+}
+
 test "nobody approves a loss that they recorded, or have ever corrected" {
   with_first_shift(() => {
     record_loss(by: "sam")
@@ -105,7 +118,7 @@ test "a move cancels an approval, even once the loss is moved back" {
     }
 
     expect plant.move("ann", 1, "hypo").status() == 200
-    expect approve("sam", 1, "10").int_at("approvals.size") == 2
+    expect approve("sam", 1, "10", tank: "hypo").int_at("approvals.size") == 2
     expect plant.figures(["lost"], tank: 0) == "0.000"
     expect plant.figures(["lost"], tank: 1) == "10.000"
   })
@@ -119,7 +132,7 @@ test "nobody approves a loss that they have ever moved" {
     expect refusal(approve("sam", 1, "10")) == "403 own_loss"
     expect plant.move("ann", 1, "alum").status() == 200
     expect refusal(approve("sam", 1, "10")) == "403 own_loss"
-    expect approve("sue", 1, "10").status() == 200
+    expect approve("sue", 1, "10", tank: "alum").status() == 200
   })
 }
 
@@ -152,17 +165,25 @@ test "when two approvals race a correction, the new volume is never left approve
   })
 }
 
-test "when two moves race an approval, the loss is moved once, and counts at most for its new tank" {
+test "when two moves race an approval, the loss is moved once, and counts only for a tank it named" {
   with_first_shift(() => {
     plant.add_tank("hypo")
     record_loss()
+    named: Str? = each(none, "alum", "hypo")
     replies = simulate(only: [], () => tasks.map_index(3, i => {
-      if i < 2 { plant.move(["ann", "sue"][i], 1, "hypo") } else { approve("sam", 1, "10") }
+      if i == 2 { return approve("sam", 1, "10", tank: named) }
+      plant.move(["ann", "sue"][i], 1, "hypo")
     }))
 
     expect replies[..2].map(it => it.status()).sorted() == [200, 409]
     expect person("cy").get("/shifts/1/entries").int_at("entries.0.moves.size") == 1
-    is_approved_after = replies[2].text_at("tank") == "hypo"
+    if replies[2].status() == 200 {
+      expect replies[2].text_at("tank") == (named else "alum")
+    } else {
+      expect refusal(replies[2]) == "409 loss_changed"
+    }
+
+    is_approved_after = replies[2].status() == 200 and named == "hypo"
     expect plant.figures(["lost"], tank: 0) == "0.000"
     expect plant.figures(["lost"], tank: 1) == if is_approved_after { "10.000" } else { "0.000" }
   })

@@ -66,8 +66,8 @@ try:
     # Its losses can still be moved and approved, and that needs no new dips.
     for number, name in zip(losses, reversed(TANKS)):
         assert move(number, name)["tank"] == name
-    for number in losses:
-        assert call("sam", "POST", f"/shifts/1/entries/{number}/approve", {"litres": MOST_LITRES})["is_approved"]
+        approval = {"litres": MOST_LITRES, "tank": name}
+        assert call("sam", "POST", f"/shifts/1/entries/{number}/approve", approval)["is_approved"]
 
     call("ann", "POST", "/shifts/1/handovers", {"to": "bo"}, 201)
     began = time.monotonic()
