@@ -37,3 +37,63 @@ test "a list that comes in pages refuses any name but limit and from" {
     expect second.int_at("entries.size") == 1 and second.int_at("entries.0.number") == 3
   })
 }
+
+// ## Generated queries
+
+// The names that some route takes, each with a good value.
+table Known | value: Str {
+  since     | "2099-01-01T00:00:00Z"
+  until     | "2099-02-01T00:00:00Z"
+  limit     | "1"
+  from      | ""
+}
+
+table Route | path: Str             | takes: [Known; 2] {
+  account   | "/account"            | [:since, :until]
+  shifts    | "/shifts"             | [:limit, :from]
+  entries   | "/shifts/1/entries"   | [:limit, :from]
+  history   | "/tanks/alum/history" | [:limit, :from]
+}
+
+type ShortText = Text where it.size <= 12
+type Part = known(Known) | escaped(Known) | capitals(Known) | other(ShortText) | spare
+type Parts = List<Part> where it.size <= 4
+
+// Returns the name that a part means, and how it's written.
+fn Part.spell(self) -> (Text?, Text) {
+  match self {
+    :known(it) => (it.name, "{it.name}={it.value}")
+    :escaped(it) => (it.name, "%{Int(it.name[0]).hex(2)}{it.name[1..]}={it.value}")
+    :capitals(it) => (it.name.upper_ascii(), "{it.name.upper_ascii()}={it.value}")
+    :other(text) => ("x{text}", "x{text.percent_encode()}=1")
+    :spare => (none, "")
+  }
+}
+
+test "every part of a query is either used or refused" (parts: Parts) {
+  plant.with_first_shift(() => {
+    for tolerance in 3..5 {
+      expect person("sam").patch("/tanks/alum", "\{\"tolerance\":{tolerance}}").status() == 200
+      plant.record("dip", "100")
+    }
+
+    expect plant.offer("ann", to: "bo").status() == 201 and plant.accept("bo").status() == 200
+
+    names = parts.filter_map(part => part.spell().0)
+    query = parts.map(part => part.spell().1).join("&")
+    for route in Route.all {
+      reply = person("cy").get("{route.path}?{query}")
+      used = route.takes.filter(it => names.has(it.name))
+      unknown = names.filter(name => not used.any(it => it.name == name))
+      if used.size < names.size {
+        expect reply.status() == 400
+        for name in unknown { expect reply.text_at("message").contains(name) }
+        continue
+      }
+
+      plainly = used.map(it => "{it.name}={it.value}").join("&")
+      expect reply.status() == 200
+      expect reply.body == person("cy").get("{route.path}?{plainly}").body
+    }
+  })
+}
