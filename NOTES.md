@@ -25,6 +25,7 @@
 19. An entry never counts for any tank but its present one.
 20. A move never changes an entry's kind, volume or place, and no move is ever hidden.
 21. A new approval counts only for the tank and the volume that its supervisor meant.
+22. An account never ignores part of its query.
 
 ## Other rules
 - A closing dip needn't be recent. One from the start of a shift closes a tank that has had no entry since.
@@ -38,6 +39,7 @@
 - Only a loss shows `is_approved` and `approvals`.
 - If the server's clock was set back, an account covers every shift from the first that was accepted in the period to the last, so that it adds up. A shift between them can then be in two months' accounts.
 - An empty `since` or `until` is a bad time.
+- A name that a query can't have gets `unknown_name`, before any bad value is looked at. A name that's sent twice gets 400 too. A route that takes no query ignores one.
 - A handover can be offered while the figures don't match. It's accepting it that's refused.
 - The tolerance that counts is the one at the moment of acceptance. A supervisor can change it while a handover is on offer. The shift keeps the tank as it was at that moment, and earlier versions are in the tank's history.
 - A tank's `configured` names its latest change of either figure, and `tolerance_set` whoever gave the tolerance its value. A tolerance that was saved before that field was added doesn't have it.

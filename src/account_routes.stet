@@ -1,9 +1,10 @@
 // The route for the account of a period. account.stet has the sums.
 import error
 import json { Json, RawJson }
-import server/http { Request, SignedIn }
+import server/http { Later, Request, SignedIn }
 import server/verbs { Verbs }
 import ./account { Millilitres, Period, Totals }
+import ./query
 import ./records { Volume }
 import ./state { database }
 
@@ -49,7 +50,8 @@ AccountView is Json { writes_null = true }
 data WantedPeriod { since: Moment?, until: Moment? }
 WantedPeriod is http.Query { null_is_none = false }
 
-fn show(_: SignedIn<Text>, request: Request, wanted: WantedPeriod) -> AccountView {
+fn show(_: SignedIn<Text>, request: Request, sent: Later<WantedPeriod>) -> AccountView {
+  wanted = query.read(request, sent)
   if wanted.since is some(since) and wanted.until is some(until) and since > until {
     fail error.bad_request("since can't be after until.")
   }

@@ -4,10 +4,11 @@
 import error
 import format
 import json { Json }
-import server/http { Created, Reply, Request, Response, SignedIn, Staff }
+import server/http { Created, Later, Reply, Request, Response, SignedIn, Staff }
 import server/verbs { Verbs }
 import ./entries { NewApproval, NewCorrection, NewEntry, NewMove, NewVoiding }
 import ./paging { WantedPage }
+import ./query
 import ./records { Approval, Entry, Volume }
 import ./state { database, State }
 
@@ -42,7 +43,8 @@ fn saved_view(state: State, shift: Int, number: Int) -> EntryView {
 data EntryList { entries: List<EntryView>, next: Text? }
 EntryList is Json { writes_null = true }
 
-fn list(_: SignedIn<Text>, request: Request, shift: Int, wanted: WantedPage) -> EntryList {
+fn list(_: SignedIn<Text>, request: Request, shift: Int, sent: Later<WantedPage>) -> EntryList {
+  wanted = query.read(request, sent)
   database.read(request, state => {
     if not state.shifts.has(shift) { fail error.not_found() }
     rows = state.entries.all().under(shift)

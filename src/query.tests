@@ -38,6 +38,27 @@ test "a list that comes in pages refuses any name but limit and from" {
   })
 }
 
+test "an unknown name is refused even with no value, or beside a bad time" {
+  plant.with_server(() => {
+    for query in ["tank", "tank=", "since=yesterday&tank=alum", "from=1&tank=alum"] {
+      reply = person("cy").get("/account?{query}")
+      expect plant.refusal(reply) == "400 unknown_name"
+      expect reply.text_at("message").contains("tank")
+    }
+
+    expect plant.refusal(person("cy").get("/account?=2099-01-01T00:00:00Z")) == "400 unknown_name"
+  })
+}
+
+test "an empty query is fine, and a route that takes none ignores it" {
+  plant.with_first_shift(() => {
+    for route in Route.all { expect person("cy").get("{route.path}?").status() == 200 }
+    for path in ["/tanks", "/shifts/current", "/shifts/1"] {
+      expect person("cy").get("{path}?tank=hypo").body == person("cy").get(path).body
+    }
+  })
+}
+
 // ## Generated queries
 
 // The names that some route takes, each with a good value.

@@ -2,9 +2,10 @@
 import error
 import format
 import json { Json }
-import server/http { Created, Reply, Request, Response, SignedIn }
+import server/http { Created, Later, Reply, Request, Response, SignedIn }
 import server/verbs { Verbs }
 import ./paging { WantedPage }
+import ./query
 import ./records { Litres, Stamp, Tank, Volume }
 import ./shifts { Offer, Shift }
 import ./state { database, State }
@@ -46,7 +47,8 @@ fn summary(number: Int, shift: Shift) -> Summary {
 data ShiftList { shifts: List<Summary>, next: Text? }
 ShiftList is Json { writes_null = true }
 
-fn list(_: SignedIn<Text>, request: Request, wanted: WantedPage) -> ShiftList {
+fn list(_: SignedIn<Text>, request: Request, sent: Later<WantedPage>) -> ShiftList {
+  wanted = query.read(request, sent)
   database.read(request, state => {
     newest_first = state.shifts.all().reversed()
     page =

@@ -2,9 +2,10 @@
 import error
 import format
 import json { Json }
-import server/http { Created, Request, Response, SignedIn, Staff, Reply }
+import server/http { Created, Later, Request, Response, SignedIn, Staff, Reply }
 import server/verbs { Verbs }
 import ./paging { WantedPage }
+import ./query
 import ./records { Chemical, Stamp, Tank, TankName, Volume }
 import ./state { database }
 
@@ -31,7 +32,13 @@ fn list(_: SignedIn<Text>, request: Request) -> TankList {
 data History { versions: List<Tank>, next: Text? }
 History is Json { writes_null = true }
 
-fn list_history(_: SignedIn<Text>, request: Request, name: Str, wanted: WantedPage) -> History {
+fn list_history(
+  _: SignedIn<Text>,
+  request: Request,
+  name: Str,
+  sent: Later<WantedPage>,
+) -> History {
+  wanted = query.read(request, sent)
   database.read(request, state => {
     if not state.tanks.has(name) { fail error.not_found() }
     oldest_first = state.tank_history.all().under(name)
