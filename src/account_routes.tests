@@ -1,3 +1,4 @@
+import time
 import server/scenarios { anonymous, move_clock }
 import ./plant { account, person, record, with_first_shift }
 
@@ -63,5 +64,39 @@ test "an account still adds up after the clock was set back" with scenarios {
     _ = work_shift(3)
     expect account("?since={first}") == ["1 to 3", "alum 3 100.000 0.000 3.000 0.000 0.000 97.000"]
     expect account("?until={first}") == ["2 to 2", "alum 1 99.000 0.000 1.000 0.000 0.000 98.000"]
+  })
+}
+
+// ## A wrong clock
+
+// Works a shift while the clock says noon on this date.
+fn work_shift_on(date: Str, shift: Int) {
+  noon = time.parse("{date}T12:00:00Z") else panic("that's a date")
+  move_clock(noon - Clock.now())
+  expect work_shift(shift).starts_with(date)
+}
+
+// Returns the query for the time from the start of one month to the start of another.
+fn months(since: Str, until: Str) -> Text {
+  "?since={since}-01T00:00:00Z&until={until}-01T00:00:00Z"
+}
+
+fn outside(query: Str) -> Int {
+  person("cy").get("/account{query}").int_at("shifts_outside_period")
+}
+
+test "an account says how many of its shifts are from outside its period" with scenarios {
+  with_first_shift(() => {
+    for shift in 1..=13 {
+      month = shift + 1  // counted from January 2027, which is 0
+      work_shift_on("{2027 + month / 12}-{(month % 12 + 1).zero_pad(2)}-15", shift)
+    }
+
+    work_shift_on("2027-03-16", 14)
+    all: List<Text> = ["1 to 14", "alum 14 100.000 0.000 14.000 0.000 0.000 86.000"]
+    (march, next_march) = (months("2027-03", "2027-04"), months("2028-03", "2028-04"))
+    expect account(march) == all and outside(march) == 12
+    expect account(next_march)[0] == "13 to 13" and outside(next_march) == 0
+    expect account() == all and outside("") == 0
   })
 }

@@ -20,6 +20,9 @@ test "an account refuses any name but since and until, and says which" {
 
     for query in ["", "?since=2020-01-01T00:00:00Z&"] { expect account(query)[0] == "1 to 1" }
     expect account("?since=2099-01-01T00:00:00Z") == ["null to null"]
+    for query in ["", "?since=2020-01-01T00:00:00Z&", "?since=2099-01-01T00:00:00Z"] {
+      expect person("sam").get("/account{query}").int_at("shifts_outside_period") == 0
+    }
   })
 }
 
