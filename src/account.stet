@@ -65,8 +65,8 @@ fn is_accepted_in(shift: Shift, period: Period) -> Bool {
   true
 }
 
-// The numbers of a run of shifts.
-pub data Run { first: Int, last: Int }
+// The numbers of a run of shifts, and how many of those were accepted outside the period.
+pub data Run { first: Int, last: Int, outside_period: Int }
 
 // Returns the run from the first shift that was accepted in the period to the last. If the clock
 // was set back, one between them may have a time outside it. The account wouldn't add up without
@@ -82,10 +82,15 @@ pub fn shifts_covered(state: State, period: Period) -> Run? {
       and falls_in(state, run.last, period)
   }
 
+  // The harm to rule out is other months' figures passing for this one's.
+  claim if result is some(run) {
+    run.outside_period == count_outside(state, run.first, run.last, period)
+  }
+
   var run: Run? = none
   for number in 1..state.current_shift {
     if state.shifts.read(number, shift => is_accepted_in(shift, period)) == true {
-      run = Run { first: run?.first else number, last: number }
+      run = Run { first: run?.first else number, last: number, outside_period: 0 }
     }
   }
 
@@ -112,4 +117,9 @@ spec fn falls_in(state: State, number: Int, period: Period) -> Bool {
   some(:accepted(acceptance)) = state.shifts.row(number)?.stage else return false
   at = acceptance.accepted.at
   (period.since else at) <= at and not (period.until is some(until) and until <= at)
+}
+
+spec fn count_outside(state: State, first: Int, last: Int, period: Period) -> Int {
+  if last < first { return 0 }
+  count_outside(state, first, last - 1, period) + if falls_in(state, last, period) { 0 } else { 1 }
 }

@@ -43,7 +43,13 @@ fn view(totals: Totals) -> TotalsView {
   }
 }
 
-data AccountView { first_shift: Int?, last_shift: Int?, tanks: List<TotalsView> }
+data AccountView {
+  first_shift: Int?,
+  last_shift: Int?,
+  shifts_outside_period: Int,
+  tanks: List<TotalsView>,
+}
+
 AccountView is Json { writes_null = true }
 
 // An empty time is refused, or a script's unset variable would get ten years for a month.
@@ -59,6 +65,11 @@ fn show(_: SignedIn<Text>, request: Request, sent: Later<WantedPeriod>) -> Accou
   database.read(request, state => {
     run = account.shifts_covered(state, Period { since: wanted.since, until: wanted.until })
     tanks = if run is some(covered) { account.add_up(state, covered) } else { [] }
-    AccountView { first_shift: run?.first, last_shift: run?.last, tanks: tanks.map(view) }
+    AccountView {
+      first_shift: run?.first,
+      last_shift: run?.last,
+      shifts_outside_period: run?.outside_period else 0,
+      tanks: tanks.map(view),
+    }
   })
 }

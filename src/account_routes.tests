@@ -29,7 +29,7 @@ test "an account needs a sign-in and good times" with scenarios {
 
 test "an account never covers the current shift, even when it's on offer" with scenarios {
   plant.with_server(() => {
-    empty = `{"first_shift":null,"last_shift":null,"tanks":[]}`
+    empty = `{"first_shift":null,"last_shift":null,"shifts_outside_period":0,"tanks":[]}`
     expect person("cy").get("/account").body == empty
     plant.add_tank("alum")
     expect person("ann").post("/shifts", "").status() == 201
@@ -98,5 +98,32 @@ test "an account says how many of its shifts are from outside its period" with s
     expect account(march) == all and outside(march) == 12
     expect account(next_march)[0] == "13 to 13" and outside(next_march) == 0
     expect account() == all and outside("") == 0
+  })
+}
+
+type Day = Int where 1 <= it <= 4
+type Days = List<Day> where it.size <= 6
+
+test "whatever the clock does, an account counts each shift that's from outside its period" (
+  days: Days,
+) with scenarios {
+  with_first_shift(() => {
+    var times = List<Text>()
+    for i, day in days {
+      work_shift_on("2027-03-0{day}", i + 1)
+      times.push(person("cy").get("/shifts/{i + 1}").text_at("accepted.at"))
+    }
+
+    // Each period begins and ends at the very time of an acceptance. The times compare as text.
+    for since in times {
+      for until in times.filter(it => it > since) {
+        reply = person("cy").get("/account?since={since}&until={until}")
+        covered = times[reply.int_at("first_shift") - 1..reply.int_at("last_shift")]
+        expect reply.int_at("shifts_outside_period")
+          == covered.count(it => it < since or it >= until)
+      }
+
+      expect outside("?since={since}&until={since}") == 0
+    }
   })
 }

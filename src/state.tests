@@ -728,9 +728,10 @@ test "ten years of 20 tanks add up exactly, even to more than 64 bits" {
   set_time_limit(120s)
   balances = List.filled_by(20, i => level_shift("tank-{i}", delivered: 4_999_000_000_000))
   state = with_accepted_shifts(10_959, balances)
-  expect account.shifts_covered(state, Period {}) == Run { first: 1, last: 10_959 }
+  all = Run { first: 1, last: 10_959, outside_period: 0 }
+  expect account.shifts_covered(state, Period {}) == all
 
-  tanks = account.add_up(state, Run { first: 1, last: 10_959 })
+  tanks = account.add_up(state, all)
   expect tanks.size == 20
   for totals in tanks {
     expect totals.shifts == 10_959 and totals.opening_stock == 100 and totals.closing_stock == 100
