@@ -25,7 +25,7 @@
 19. An entry never counts for any tank but its present one.
 20. A move never changes an entry's kind, volume or place, and no move is ever hidden.
 21. A new approval counts only for the tank and the volume that its supervisor meant.
-22. An account never ignores part of its query.
+22. An account never ignores part of its query, and never covers a shift from outside its period without saying so.
 
 ## Other rules
 - A closing dip needn't be recent. One from the start of a shift closes a tank that has had no entry since.
@@ -37,7 +37,7 @@
 - A loss that was moved back to its first tank has still been moved, so its approval has to name the tank. A `tank` that's null or badly formed gets 400.
 - If several refusals fit an approval, it gets the first of `forbidden`, `handover_pending` or `shift_accepted`, `not_a_loss`, `entry_void`, `own_loss`, `already_approved` and `loss_changed`.
 - Only a loss shows `is_approved` and `approvals`.
-- If the server's clock was set back, an account covers every shift from the first that was accepted in the period to the last, so that it adds up. A shift between them can then be in two months' accounts.
+- If the server's clock was set back, an account covers every shift from the first that was accepted in the period to the last, so that it adds up. `shifts_outside_period` counts those between them that weren't.
 - An empty `since` or `until` is a bad time.
 - A name that a query can't have gets `unknown_name`, before any bad value is looked at. A name that's sent twice gets 400 too. A route that takes no query ignores one.
 - A handover can be offered while the figures don't match. It's accepting it that's refused.

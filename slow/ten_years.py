@@ -37,6 +37,7 @@ def check_account(query, first, last):
     account = call("bo", "GET", f"/account{query}")
     shifts = last - first + 1
     assert (account["first_shift"], account["last_shift"]) == (first, last)
+    assert account["shifts_outside_period"] == 0
     assert account["tanks"] == [
         {
             "name": tank,

@@ -70,7 +70,7 @@ pub data Run { first: Int, last: Int, outside_period: Int }
 
 // Returns the run from the first shift that was accepted in the period to the last. If the clock
 // was set back, one between them may have a time outside it. The account wouldn't add up without
-// that shift, so it's covered too.
+// that shift, so it's covered too, and counted.
 pub fn shifts_covered(state: State, period: Period) -> Run? {
   claim every number in 1..state.current_shift {
     if falls_in(state, number, period) { result is some(run) and run.first <= number <= run.last }
@@ -88,9 +88,15 @@ pub fn shifts_covered(state: State, period: Period) -> Run? {
   }
 
   var run: Run? = none
+  var outside = 0  // of all the shifts since the run began
   for number in 1..state.current_shift {
+    invariant outside
+      == if run is some(it) { count_outside(state, it.first, number - 1, period) } else { 0 }
+
     if state.shifts.read(number, shift => is_accepted_in(shift, period)) == true {
-      run = Run { first: run?.first else number, last: number, outside_period: 0 }
+      run = Run { first: run?.first else number, last: number, outside_period: outside }
+    } else if run is not none {
+      outside += 1
     }
   }
 
@@ -120,6 +126,8 @@ spec fn falls_in(state: State, number: Int, period: Period) -> Bool {
 }
 
 spec fn count_outside(state: State, first: Int, last: Int, period: Period) -> Int {
+  require first >= 1
+
   if last < first { return 0 }
   count_outside(state, first, last - 1, period) + if falls_in(state, last, period) { 0 } else { 1 }
 }
