@@ -101,6 +101,24 @@ test "an account says how many of its shifts are from outside its period" with s
   })
 }
 
+test "a shift that's accepted on a wrong clock can fall between two months' accounts"
+    with scenarios {
+  with_first_shift(() => {
+    for i, date in ["2027-03-31", "2027-03-31", "2028-03-31", "2027-04-01"] {
+      work_shift_on(date, i + 1)
+    }
+
+    (march, april) = (months("2027-03", "2027-04"), months("2027-04", "2027-05"))
+    expect account(march) == ["1 to 2", "alum 2 100.000 0.000 2.000 0.000 0.000 98.000"]
+    expect account(april) == ["4 to 4", "alum 1 97.000 0.000 1.000 0.000 0.000 96.000"]
+    expect outside(march) == 0 and outside(april) == 0
+
+    both = months("2027-03", "2027-05")
+    expect account(both) == ["1 to 4", "alum 4 100.000 0.000 4.000 0.000 0.000 96.000"]
+    expect outside(both) == 1
+  })
+}
+
 type Day = Int where 1 <= it <= 4
 type Days = List<Day> where it.size <= 6
 
