@@ -703,6 +703,81 @@ test "a shift always stays within its limit, and can be handed over" (requests: 
   expect state.current_shift == 2
 }
 
+// ## The advice in a refusal
+
+type Amendment = correct | move | void
+
+// Returns the message with which this is refused, or none if it's made.
+fn State.refusal(edit self, by: Caller, number: Int, amendment: Amendment) -> Text? {
+  tx = by.tx()
+  {
+    match amendment {
+      :correct =>
+        entries.correct(edit self, tx, 1, number, NewCorrection { litres: 1, reason: "Misread" })
+      :move => @move(by, number, :hypo)
+      :void => entries.void(edit self, tx, 1, number, NewVoiding { reason: "Twice" })
+    }
+  } catch e {
+    return e.public_message()
+  }
+
+  none
+}
+
+// Does what a refusal advises, and fails if that's refused too.
+fn State.follow(edit self, message: Str, by: Caller, number: Int) {
+  words = message.lower_ascii()
+  if words.contains("withdraw") { handover.withdraw(edit self, by.tx(), 1, 1) }
+  if words.contains("correct") { expect @refusal(by, number, :correct) is none }
+  if words.contains("move") { expect @refusal(by, number, :move) is none }
+  if words.contains("void") { expect @refusal(by, number, :void) is none }
+  if words.contains("new") or words.contains("again") {
+    kind = @entries.get((1, number))?.kind else panic("an entry is never removed")
+    _ = entries.record(edit self, by.tx(), 1, NewEntry { kind, tank: "alum", litres: 1 })
+  }
+}
+
+// Makes an entry Cy's, with this many corrections and moves, and leaves it against alum.
+fn State.use_up(edit self, number: Int, corrections: Size, moves: Size) {
+  recorded = stamp("cy")
+  expect @entries.update((1, number), entry => {
+    entry.recorded = recorded
+    entry.corrections =
+      List.filled(corrections, Correction { litres: 0, reason: "Misread", recorded })
+    entry.moves = List.filled(moves, Move { tank: "alum", reason: "Wrong tank", recorded })
+  })
+}
+
+test "in a full shift, whoever is refused can do what the refusal advises" {
+  set_time_limit(120s)
+  var state = with_nearly_full_shift()
+  (extra_dips, number) = each((0, 1), (1, 1), (1, 10_001), (2, 10_001))
+  state.send(:ann, :enter(:alum, :dose, 0))
+  for tank in TankId.all[..extra_dips] { state.send(:ann, :enter(tank, :dip, 100)) }
+  if each(false, true) { state.force_offer(new_offer()) }
+
+  for (corrections, moves) in [(9, 9), (9, 10), (10, 9), (10, 10)] {
+    state.use_up(number, corrections, moves)
+    for by in Caller.all {
+      for amendment in Amendment.all {
+        var after = copy state
+        if after.refusal(by, number, amendment) is some(message) {
+          after.follow(message, by, number)
+        }
+      }
+    }
+  }
+}
+
+test "a shift with room for one more entry advises voiding a worn-out one and making another" {
+  var state = with_nearly_full_shift()
+  state.use_up(1, corrections: 10, moves: 10)
+  advice = "Void this entry, and make a new one."
+  expect state.refusal(:cy, 1, :correct) == advice and state.refusal(:cy, 1, :move) == advice
+  state.follow(advice, :cy, 1)
+  expect state.entries.count_under(1) == 10_000
+}
+
 // ## A long journal
 
 // Returns a journal of shifts that were accepted 8 hours apart, each with these figures.
