@@ -1,7 +1,7 @@
 # Notes
 
 ## Open questions
-- **May a full shift refuse a move?** The ticket lists no such refusal. But if the dips that a full shift takes past its limit could all be moved to one tank, each would make room for another, without end, against rule 14. So moving one of them to a tank that already has one gets `shift_full`. If two of them were swapped, correct their volumes.
+None.
 
 ## Rules that must always hold
 1. No handover is accepted unless every tank has a closing dip, and its opening stock plus deliveries, minus doses and approved losses, is within tolerance of that dip.
@@ -53,6 +53,6 @@
 - If several refusals fit a move, it gets the first of `handover_pending` or `shift_accepted`, `not_found`, `not_your_entry`, `entry_void`, `unknown_tank`, `same_tank`, `too_many_moves` and `shift_full`.
 - A correction changes only an entry's volume, and a move only its tank. Neither changes its place. For the wrong kind, void the entry and make another. Voiding is final, and if it's a dip, the tank's entry before it becomes the last.
 - A plant has at most 200 tanks, and an entry at most 10 corrections and 10 moves. A note or a reason has at most 500 bytes, and a chemical 100.
-- A shift takes 10,000 entries, counting those that are void. After that it takes only the closing dips that it lacks, so it can still be handed over. Those dips can be corrected, or moved to a tank that has none of them, but not voided.
+- In a full shift, a refusal to correct, move or void an entry advises only a step that its caller can take.
 - A retry of a saved write gets the first reply, unless its sender has since lost their token, or the supervisor's role that the route needs. A retry of a refused write is tried afresh, and may then succeed.
 - The server doesn't start unless `SUPERVISORS` has at least one name, and all of its names are in `TOKENS`.

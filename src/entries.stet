@@ -4,6 +4,7 @@
 import error
 import json { Json }
 import server/saved_state { Tx }
+import ./handover
 import ./people { supervisor_role }
 import ./records {
   Approval, Correction, Entry, Kind, Move, Note, Reason, Stamp, TankName, Voiding, Volume,
@@ -12,7 +13,7 @@ import ./state { State }
 import ./stock
 
 const max_entries = 10_000  // in one shift
-const max_corrections = 10  // An entry that has this many can still be voided, and made again.
+const max_corrections = 10
 const max_moves = 10
 
 pub data NewEntry is Json { kind: Kind, tank: TankName, litres: Volume, note: Note = "" }
@@ -25,6 +26,8 @@ pub data NewVoiding is Json { reason: Reason }
 // The loss as the supervisor read it. It may have been corrected or moved since.
 pub data NewApproval { litres: Volume, tank: TankName? }
 pub NewApproval is Json { null_is_none = false }
+
+fn is_full(state: State, shift: Int) -> Bool { state.entries.count_under(shift) >= max_entries }
 
 // A full shift still takes the dips that it lacks, or it could never be handed over.
 fn is_needed_dip(state: State, new: NewEntry) -> Bool {
@@ -87,6 +90,14 @@ fn entry_void() -> error.Error { error.conflict("That entry is void.", code: "en
 
 // Returns an entry, or fails if the caller can't correct, move or void it.
 fn entry_to_amend(state: State, tx: Tx, shift: Int, number: Int) -> Entry {
+  // This is in place of the usual advice to withdraw the offer, which not everyone can follow.
+  if state.shifts.get(shift) is some(current)
+      and current.stage is :offered(pending)
+      and not handover.can_withdraw(tx, current, pending)
+      and is_full(state, shift) {
+    fail error.conflict("This shift is on offer, so it can't change.", code: "handover_pending")
+  }
+
   operator = state.open_shift(shift).operator
   entry = error.found(state.entries.get((shift, number)))
   if tx.user_id != entry.recorded.by and tx.user_id != operator and tx.role < supervisor_role {
@@ -100,6 +111,17 @@ fn entry_to_amend(state: State, tx: Tx, shift: Int, number: Int) -> Entry {
 
   entry
 }
+
+// Returns what to tell someone whose entry has had all of its corrections, or all of its moves.
+fn limit_message(state: State, shift: Int) -> error.Sentence {
+  if is_full(state, shift) {
+    return "This entry takes no more changes of that kind, and the shift is full."
+  }
+
+  "Void this entry, and make a new one."
+}
+
+fn has_corrections_left(entry: Entry) -> Bool { entry.corrections.size < max_corrections }
 
 pub fn correct(edit state: State, tx: Tx, shift: Int, number: Int, new: NewCorrection) {
   claim state.entries.differs_only_at((old state).entries, (shift, number))
@@ -120,8 +142,8 @@ pub fn correct(edit state: State, tx: Tx, shift: Int, number: Int, new: NewCorre
   }
 
   var entry = entry_to_amend(state, tx, shift, number)
-  if entry.corrections.size >= max_corrections {
-    fail error.conflict("Void this entry, and make a new one.", code: "too_many_corrections")
+  if not has_corrections_left(entry) {
+    fail error.conflict(limit_message(state, shift), code: "too_many_corrections")
   }
 
   recorded = Stamp { by: tx.user_id, at: tx.now }
@@ -164,15 +186,18 @@ pub fn move(edit state: State, tx: Tx, shift: Int, number: Int, new: NewMove) {
   }
 
   if entry.moves.size >= max_moves {
-    fail error.conflict("Void this entry, and make a new one.", code: "too_many_moves")
+    fail error.conflict(limit_message(state, shift), code: "too_many_moves")
   }
 
   // Moving a dip away makes room for another. That would never end if one tank could take them all.
   if number > max_entries and has_extra_dip(state, shift, new.tank) {
-    fail error.conflict(
-      "This shift is full, and that tank has its closing dip. Correct the volume instead.",
-      code: "shift_full",
-    )
+    message: error.Sentence = if has_corrections_left(entry) {
+      "This shift is full, and that tank has its closing dip. Correct the volume instead."
+    } else {
+      "This shift is full, and that tank has its closing dip."
+    }
+
+    fail error.conflict(message, code: "shift_full")
   }
 
   recorded = Stamp { by: tx.user_id, at: tx.now }
@@ -196,10 +221,13 @@ pub fn void(edit state: State, tx: Tx, shift: Int, number: Int, new: NewVoiding)
 
   // This is a dip that a full shift lacked. Voiding it would make room for another, without end.
   if number > max_entries {
-    fail error.conflict(
-      "This shift is full, so this dip can only be corrected.",
-      code: "shift_full",
-    )
+    message: error.Sentence = if has_corrections_left(entry) {
+      "This shift is full, so this dip can only be corrected."
+    } else {
+      "This shift is full, so this entry has to stay."
+    }
+
+    fail error.conflict(message, code: "shift_full")
   }
 
   entry.voided = Voiding { reason: new.reason, recorded: Stamp { by: tx.user_id, at: tx.now } }

@@ -55,6 +55,10 @@ fn pending_offer(state: State, number: Int, offer_number: Int) -> (Shift, Offer)
   fail error.conflict("That handover was withdrawn.", code: "handover_withdrawn")
 }
 
+pub fn can_withdraw(tx: Tx, shift: Shift, pending: Offer) -> Bool {
+  acts_for_shift(tx, shift) or tx.user_id == pending.to
+}
+
 // Opens the shift again. This is also how the incoming operator declines it.
 pub fn withdraw(edit state: State, tx: Tx, number: Int, offer_number: Int) {
   claim if (old state).is_valid() {
@@ -64,7 +68,7 @@ pub fn withdraw(edit state: State, tx: Tx, number: Int, offer_number: Int) {
   claim if succeeds { state.shifts.row(number)?.stage == :open }
 
   (shift, pending) = pending_offer(state, number, offer_number)
-  if not acts_for_shift(tx, shift) and tx.user_id != pending.to {
+  if not can_withdraw(tx, shift, pending) {
     fail error.forbidden(
       "Only its two operators or a supervisor can withdraw a handover.",
       code: "not_your_shift",

@@ -769,6 +769,20 @@ test "in a full shift, whoever is refused can do what the refusal advises" {
   }
 }
 
+test "a full shift still gives the advice that can be followed" {
+  var state = with_nearly_full_shift()
+  state.send(:ann, :enter(:alum, :dose, 0))
+  for tank in TankId.all { state.send(:ann, :enter(tank, :dip, 100)) }
+  state.use_up(10_001, corrections: 9, moves: 9)
+  expect state.refusal(:cy, 10_001, :void)
+    == "This shift is full, so this dip can only be corrected."
+  expect state.refusal(:cy, 10_001, :move)
+    == "This shift is full, and that tank has its closing dip. Correct the volume instead."
+
+  state.force_offer(new_offer())
+  expect state.refusal(:ann, 10_001, :correct) == "Withdraw the handover first."
+}
+
 test "a shift with room for one more entry advises voiding a worn-out one and making another" {
   var state = with_nearly_full_shift()
   state.use_up(1, corrections: 10, moves: 10)

@@ -1,6 +1,6 @@
 #!/usr/bin/env python3
-# Uses up the corrections and moves of a full shift's closing dip, on the built server. This is the
-# owner's own case.
+# Uses up the corrections and moves of a full shift's closing dip, on the built server, which is the
+# owner's own case. Then hands the shift over as README.md says to.
 from concurrent.futures import ThreadPoolExecutor
 
 from served import call, local, start
@@ -44,5 +44,19 @@ try:
     expect_no_advice(amend(10_001, "move", 409, tank="alum-2"), "too_many_moves")
     expect_no_advice(amend(10_001, "void", 409), "shift_full")
     expect_no_advice(amend(1, "correct", 409, litres=0), "too_many_corrections")
+
+    # The dip is stuck 100 litres short, so the shift needs a wider tolerance, and so does the next.
+    call("ann", "POST", "/shifts/1/handovers", {"to": "bo"}, 201)
+    assert call("bo", "POST", "/shifts/1/handovers/1/accept", status=409)["error"] == "out_of_tolerance"
+    call("sam", "PATCH", "/tanks/alum-1", {"tolerance": 100})
+    assert call("bo", "POST", "/shifts/1/handovers/1/accept")["tanks"][0]["opening_stock"] == 900
+
+    record(2, "dip", "alum-1", 1000)
+    record(2, "dip", "alum-2", 800)
+    call("bo", "POST", "/shifts/2/handovers", {"to": "ann"}, 201)
+    call("ann", "POST", "/shifts/2/handovers/1/accept")
+    call("sam", "PATCH", "/tanks/alum-1", {"tolerance": 5})
+    totals = call("bo", "GET", "/account")["tanks"][0]
+    assert (totals["unexplained"], totals["closing_stock"]) == (0, 1000)
 finally:
     server.kill()
