@@ -1,4 +1,5 @@
 # Reviews
+The owner has since answered the ten questions below. 1, 4, 6 and 7 were fixed, README.md now explains 8, and the rest stay as they are.
 
 ## 2027-01-06, at 24be682, after moves were added
 **No bug found.**
