@@ -55,6 +55,23 @@ test "an account lists its tanks by name, whenever they were set up" with scenar
   })
 }
 
+test "an account covers a shift that was handed over before there was any tank" with scenarios {
+  plant.with_server(() => {
+    expect person("ann").post("/shifts", "").status() == 201
+    expect plant.offer("ann", to: "bo").status() == 201
+    expect plant.accept("bo").status() == 200
+    expect account() == ["1 to 1"]
+
+    plant.add_tank("alum", tolerance: "10")
+    record("dose", "150")
+    record("delivery", "500")
+    record("dip", "440")
+    expect plant.offer("bo", to: "sam", shift: 2).status() == 201
+    expect plant.accept("sam", shift: 2).status() == 200
+    expect account() == ["1 to 2", "alum 1 100.000 500.000 150.000 0.000 -10.000 440.000"]
+  })
+}
+
 test "an account still adds up after the clock was set back" with scenarios {
   with_first_shift(() => {
     first = work_shift(1)

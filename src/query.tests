@@ -53,6 +53,36 @@ test "an unknown name is refused even with no value, or beside a bad time" {
   })
 }
 
+test "a refusal's field lists every unknown name" {
+  plant.with_server(() => {
+    reply = person("cy").get("/account?to=1&since=x&tank=alum")
+    expect plant.refusal(reply) == "400 unknown_name" and reply.text_at("field") == "to, tank"
+  })
+}
+
+test "a page has 50 rows unless it's given a limit, and starts only from a reply's next" {
+  plant.with_first_shift(() => {
+    cy = person("cy")
+    for _ in 0..51 { plant.record("dose", "0") }
+    first = cy.get("/shifts/1/entries")
+    expect first.int_at("entries.size") == 50
+    for i in 0..50 { expect first.int_at("entries.{i}.number") == i + 1 }
+
+    second = cy.get("/shifts/1/entries?from={first.text_at("next")}")
+    expect second.int_at("entries.size") == 1 and second.int_at("entries.0.number") == 51
+    expect second.json_at("next") == "null"
+
+    for query in ["limit=0", "limit=201", "limit="] {
+      expect cy.get("/shifts/1/entries?{query}").status() == 400
+    }
+
+    // The store takes anything but its own cursor for the first page.
+    for from in ["51", "2027-03-01"] {
+      expect cy.get("/shifts/1/entries?from={from}").body == first.body
+    }
+  })
+}
+
 test "an empty query is fine, and a route that takes none ignores it" {
   plant.with_first_shift(() => {
     for route in Route.all { expect person("cy").get("{route.path}?").status() == 200 }

@@ -1,6 +1,6 @@
 // A client that gets no reply sends its write again, with the same idempotency key.
 import tasks
-import server/scenarios { Reply, power_loss, start, wait }
+import server/scenarios { Reply, move_clock, power_loss, start, wait }
 import ./plant { correction_json, entry_json, person, record, voiding_json, with_first_shift }
 
 with scenarios
@@ -11,6 +11,7 @@ fn Write.send(self, key: Str = "key") -> Reply {
   person(@by).with_header("idempotency-key", key).call(@method, @path, @body)
 }
 
+const dose = Write { by: "ann", path: "/shifts/1/entries", body: entry_json("dose", "150") }
 const correction = Write { by: "ann", path: "/shifts/1/entries/1/correct", body: correction_json }
 const move = Write { by: "ann", path: "/shifts/1/entries/1/move", body: plant.move_json("hypo") }
 const offer = Write { by: "ann", path: "/shifts/1/handovers", body: `{"to":"bo"}` }
@@ -138,5 +139,39 @@ test "a retried offer gets its first reply, even if the incoming operator has le
     expect plant.accept("bo").status() == 401
     expect plant.withdraw("ann").status() == 204
     expect plant.refusal(offer.send("another-key")) == "422 unknown_operator"
+  })
+}
+
+test "a retry of a refused write is tried afresh" {
+  plant.with_server(() => {
+    expect person("ann").post("/shifts", "").status() == 201
+    expect plant.refusal(dose.send()) == "422 unknown_tank"
+    plant.add_tank("alum")
+    for _ in 0..2 {
+      retry = dose.send()
+      expect retry.status() == 201 and retry.int_at("number") == 1
+    }
+
+    expect plant.figures(["expected_stock"]) == "-50.000"
+  })
+}
+
+test "a retry is refused once its sender has lost the role that the route needs" {
+  with_first_shift(() => {
+    widening = Write { by: "sam", method: "PATCH", path: "/tanks/alum", body: `{"tolerance":10}` }
+    expect widening.send().status() == 200
+    start(["SUPERVISORS=sue"])
+    expect widening.send().status() == 403
+    expect person("cy").get("/tanks/alum/history").int_at("versions.size") == 1
+  })
+}
+
+test "a key's day goes by the server's clock" {
+  with_first_shift(() => {
+    expect dose.send().int_at("number") == 1
+    move_clock(23h)
+    expect dose.send().int_at("number") == 1
+    move_clock(25h)
+    expect dose.send().int_at("number") == 2
   })
 }

@@ -85,6 +85,25 @@ test "a mistyped opening stock can be changed, but only before the tank's first 
   })
 }
 
+test "while a shift is on offer, a change of both figures is refused whole" {
+  with_server(() => {
+    sam = person("sam")
+    add_tank("alum", tolerance: "5")
+    expect person("ann").post("/shifts", "").status() == 201
+    plant.record("dip", "90")
+    expect plant.offer("ann", to: "sam").status() == 201
+    expect refusal(plant.accept("sam")) == "409 out_of_tolerance"
+
+    both = `{"tolerance":10,"opening_stock":90}`
+    expect refusal(sam.patch("/tanks/alum", both)) == "409 handover_pending"
+    expect plant.figures(["opening_stock", "tolerance"]) == "100.000 5.000"
+    expect sam.get("/tanks/alum/history").int_at("versions.size") == 0
+
+    expect sam.patch("/tanks/alum", `{"tolerance":10}`).status() == 200
+    expect plant.accept("sam").status() == 200
+  })
+}
+
 test "a corrected opening stock still shows what was first written, and who wrote it" {
   plant.with_first_shift(() => {
     start(["SUPERVISORS=sam,cy"])

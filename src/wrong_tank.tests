@@ -122,3 +122,18 @@ test "doses, dips and deliveries are moved to the right tank, and keep their pla
     run_out_of_moves()
   })
 }
+
+test "a dip can be moved to a tank that was set up after it was taken" {
+  plant.with_server(() => {
+    plant.add_tank("alum", tolerance: "5")
+    expect person("ann").post("/shifts", "").status() == 201
+    record("dose", "150")
+    record("delivery", "500")
+    record("dip", "440")
+    record("dip", "40")
+    plant.add_tank("hypo", stock: "40", tolerance: "5")
+    expect move("ann", 4, "hypo").status() == 200
+    expect both(["closing_dip", "unexplained", "verdict"])
+      == ["440.000 -10.000 out_of_tolerance", "40.000 0.000 balanced"]
+  })
+}
