@@ -1,10 +1,10 @@
 // Records, corrects, moves and voids entries, and approves losses. `State.rules` stops a bad
 // change, but it can't see what was asked for. So the claims here say that just that is saved, and
-// that a good request isn't refused.
+// that a good request isn't refused. full_shift.stet has what's different once a shift is full.
 import error
 import json { Json }
 import server/saved_state { Tx }
-import ./handover
+import ./full_shift
 import ./people { supervisor_role }
 import ./records {
   Approval, Correction, Entry, Kind, Move, Note, Reason, Stamp, TankName, Voiding, Volume,
@@ -12,7 +12,8 @@ import ./records {
 import ./state { State }
 import ./stock
 
-const max_entries = 10_000  // in one shift
+// The claims spell out these tens, and a full shift's 10,000, as README.md promises them. If they
+// used the constants, a slip in one would change the claim too, and its proof would still pass.
 const max_corrections = 10
 const max_moves = 10
 
@@ -26,15 +27,6 @@ pub data NewVoiding is Json { reason: Reason }
 // The loss as the supervisor read it. It may have been corrected or moved since.
 pub data NewApproval { litres: Volume, tank: TankName? }
 pub NewApproval is Json { null_is_none = false }
-
-fn is_full(state: State, shift: Int) -> Bool { state.entries.count_under(shift) >= max_entries }
-
-// A full shift still takes the dips that it lacks, or it could never be handed over.
-fn is_needed_dip(state: State, new: NewEntry) -> Bool {
-  new.kind is :dip
-    and state.current_balances()
-      .any(balance => balance.name == new.tank and balance.closing_dip is none)
-}
 
 fn unknown_tank() -> error.Error {
   error.new(422, "There's no tank with that name.", code: "unknown_tank")
@@ -68,12 +60,9 @@ pub fn record(edit state: State, tx: Tx, shift: Int, new: NewEntry) -> Int {
 
   _ = state.open_shift(shift)
   if not state.tanks.has(new.tank) { fail unknown_tank() }
+  full_shift.check_room(state, shift, new.kind, new.tank)
 
   number = state.entries.count_under(shift) + 1
-  if number > max_entries and not is_needed_dip(state, new) {
-    fail error.conflict("This shift is full. Dip the tanks, and hand it over.", code: "shift_full")
-  }
-
   state.entries.insert((shift, number), Entry {
     kind: new.kind,
     original_tank: new.tank,
@@ -90,15 +79,7 @@ fn entry_void() -> error.Error { error.conflict("That entry is void.", code: "en
 
 // Returns an entry, or fails if the caller can't correct, move or void it.
 fn entry_to_amend(state: State, tx: Tx, shift: Int, number: Int) -> Entry {
-  // This is in place of the usual advice to withdraw the offer, which not everyone can follow.
-  if state.shifts.get(shift) is some(current)
-      and current.stage is :offered(pending)
-      and not handover.can_withdraw(tx, current, pending)
-      and is_full(state, shift) {
-    fail error.conflict("This shift is on offer, so it can't change.", code: "handover_pending")
-  }
-
-  operator = state.open_shift(shift).operator
+  operator = state.open_shift(shift, full_shift.on_offer_message(state, tx, shift)).operator
   entry = error.found(state.entries.get((shift, number)))
   if tx.user_id != entry.recorded.by and tx.user_id != operator and tx.role < supervisor_role {
     fail error.forbidden(
@@ -113,12 +94,8 @@ fn entry_to_amend(state: State, tx: Tx, shift: Int, number: Int) -> Entry {
 }
 
 // Returns what to tell someone whose entry has had all of its corrections, or all of its moves.
-fn limit_message(state: State, shift: Int) -> error.Sentence {
-  if is_full(state, shift) {
-    return "This entry takes no more changes of that kind, and the shift is full."
-  }
-
-  "Void this entry, and make a new one."
+fn used_up_message(state: State, shift: Int) -> error.Sentence {
+  full_shift.used_up_message(state, shift) else "Void this entry, and make a new one."
 }
 
 fn has_corrections_left(entry: Entry) -> Bool { entry.corrections.size < max_corrections }
@@ -143,26 +120,13 @@ pub fn correct(edit state: State, tx: Tx, shift: Int, number: Int, new: NewCorre
 
   var entry = entry_to_amend(state, tx, shift, number)
   if not has_corrections_left(entry) {
-    fail error.conflict(limit_message(state, shift), code: "too_many_corrections")
+    fail error.conflict(used_up_message(state, shift), code: "too_many_corrections")
   }
 
   recorded = Stamp { by: tx.user_id, at: tx.now }
   entry.corrections.push(Correction { litres: new.litres, reason: new.reason, recorded })
   entry.is_approved = false
   state.entries.put((shift, number), entry)
-}
-
-// Returns whether a full shift has taken a dip past its limit that's now against this tank.
-fn has_extra_dip(state: State, shift: Int, tank: Str) -> Bool {
-  claim result == any number in 10_001..state.entries.count_in(:under(shift)) + 1 {
-    state.entries.row((shift, number)) is some(entry) and entry.tank() == tank
-  }
-
-  for number in max_entries + 1..state.entries.count_under(shift) + 1 {
-    if state.entries.get((shift, number)) is some(entry) and entry.tank() == tank { return true }
-  }
-
-  false
 }
 
 // Puts an entry against another tank. Its key stays, and so does its place among the others.
@@ -186,19 +150,10 @@ pub fn move(edit state: State, tx: Tx, shift: Int, number: Int, new: NewMove) {
   }
 
   if entry.moves.size >= max_moves {
-    fail error.conflict(limit_message(state, shift), code: "too_many_moves")
+    fail error.conflict(used_up_message(state, shift), code: "too_many_moves")
   }
 
-  // Moving a dip away makes room for another. That would never end if one tank could take them all.
-  if number > max_entries and has_extra_dip(state, shift, new.tank) {
-    message: error.Sentence = if has_corrections_left(entry) {
-      "This shift is full, and that tank has its closing dip. Correct the volume instead."
-    } else {
-      "This shift is full, and that tank has its closing dip."
-    }
-
-    fail error.conflict(message, code: "shift_full")
-  }
+  full_shift.check_move(state, shift, number, new.tank, can_correct: has_corrections_left(entry))
 
   recorded = Stamp { by: tx.user_id, at: tx.now }
   entry.moves.push(Move { tank: new.tank, reason: new.reason, recorded })
@@ -218,17 +173,7 @@ pub fn void(edit state: State, tx: Tx, shift: Int, number: Int, new: NewVoiding)
   claim succeeds == (may_amend(old state, tx, shift, number) and number <= 10_000)
 
   var entry = entry_to_amend(state, tx, shift, number)
-
-  // This is a dip that a full shift lacked. Voiding it would make room for another, without end.
-  if number > max_entries {
-    message: error.Sentence = if has_corrections_left(entry) {
-      "This shift is full, so this dip can only be corrected."
-    } else {
-      "This shift is full, so this entry has to stay."
-    }
-
-    fail error.conflict(message, code: "shift_full")
-  }
+  full_shift.check_voiding(number, can_correct: has_corrections_left(entry))
 
   entry.voided = Voiding { reason: new.reason, recorded: Stamp { by: tx.user_id, at: tx.now } }
   entry.is_approved = false
@@ -323,7 +268,7 @@ spec fn may_move(state: State, tx: Tx, shift: Int, number: Int, tank: Text) -> B
     and state.tanks.row(tank) is not none
     and entry.tank() != tank
     and entry.moves.size < 10
-    and (number <= 10_000 or not has_extra_dip(state, shift, tank))
+    and (number <= 10_000 or not full_shift.has_extra_dip(state, shift, tank))
 }
 
 spec fn may_approve(state: State, tx: Tx, shift: Int, number: Int, new: NewApproval) -> Bool {

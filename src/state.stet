@@ -32,12 +32,17 @@ pub fn shift_accepted() -> error.Error {
   error.conflict("That shift has been handed over, and can't change.", code: "shift_accepted")
 }
 
-// Returns a shift whose entries may change, or fails.
-pub fn State.open_shift(self, number: Int) -> Shift {
+fn handover_pending(message: error.Sentence?) -> error.Error {
+  error.conflict(message else "Withdraw the handover first.", code: "handover_pending")
+}
+
+// Returns a shift whose entries may change, or fails. If that's because it's on offer, any
+// `on_offer_message` takes the place of the usual advice.
+pub fn State.open_shift(self, number: Int, on_offer_message: error.Sentence? = none) -> Shift {
   shift = error.found(@shifts.get(number))
   match shift.stage {
     :open => shift
-    :offered(_) => fail error.conflict("Withdraw the handover first.", code: "handover_pending")
+    :offered(_) => fail handover_pending(on_offer_message)
     :accepted(_) => fail shift_accepted()
   }
 }
