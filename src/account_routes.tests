@@ -1,20 +1,20 @@
 import time
 import server/scenarios { anonymous, move_clock }
-import ./plant { account, person, record, with_first_shift }
+import ./plant { account, hand_over, person, record, with_first_shift }
 
 expect as_litres(0).text() == "0.000"
 expect as_litres(-5).text() == "-0.005"
 expect as_litres(-2_500).text() == "-2.500"
 expect as_litres(109_500_000_000_000_000_001).text() == "109500000000000000.001"
 
-// Doses a litre of alum, and hands the shift over. Returns when it was accepted.
-fn work_shift(shift: Int) -> Text {
+// Doses a litre of alum, and hands the shift over.
+fn work_shift(shift: Int) {
   record("dose", "1")
   record("dip", "{100 - shift}")
-  to = ["ann", "bo"][shift % 2]
-  expect plant.offer("sam", to, shift).status() == 201
-  plant.accept(to, shift).text_at("started_at")
+  hand_over("sam", ["ann", "bo"][shift % 2], shift)
 }
+
+fn accepted_at(shift: Int) -> Text { person("cy").get("/shifts/{shift}").text_at("accepted.at") }
 
 test "an account needs a sign-in and good times" with scenarios {
   with_first_shift(() => {
@@ -32,7 +32,7 @@ test "an account never covers the current shift, even when it's on offer" with s
     empty = `{"first_shift":null,"last_shift":null,"shifts_outside_period":0,"tanks":[]}`
     expect person("cy").get("/account").body == empty
     plant.add_tank("alum")
-    expect person("ann").post("/shifts", "").status() == 201
+    plant.start_first_shift()
     record("dip", "100")
     expect plant.offer("ann", to: "bo").status() == 201
     expect person("cy").get("/account").body == empty
@@ -41,10 +41,10 @@ test "an account never covers the current shift, even when it's on offer" with s
 
 test "an account lists its tanks by name, whenever they were set up" with scenarios {
   with_first_shift(() => {
-    _ = work_shift(1)
+    work_shift(1)
     plant.add_tank("acid", stock: "7")
     record("dip", "6.5", "acid")
-    _ = work_shift(2)
+    work_shift(2)
     expect account("?since=0001-01-01T00:00:00Z&until=9999-12-31T23:59:59.999Z") == [
       "1 to 2",
       "acid 1 7.000 0.000 0.000 0.000 -0.500 6.500",
@@ -57,28 +57,27 @@ test "an account lists its tanks by name, whenever they were set up" with scenar
 
 test "an account covers a shift that was handed over before there was any tank" with scenarios {
   plant.with_server(() => {
-    expect person("ann").post("/shifts", "").status() == 201
-    expect plant.offer("ann", to: "bo").status() == 201
-    expect plant.accept("bo").status() == 200
+    plant.start_first_shift()
+    hand_over("ann", to: "bo")
     expect account() == ["1 to 1"]
 
     plant.add_tank("alum", tolerance: "10")
     record("dose", "150")
     record("delivery", "500")
     record("dip", "440")
-    expect plant.offer("bo", to: "sam", shift: 2).status() == 201
-    expect plant.accept("sam", shift: 2).status() == 200
+    hand_over("bo", to: "sam", shift: 2)
     expect account() == ["1 to 2", "alum 1 100.000 500.000 150.000 0.000 -10.000 440.000"]
   })
 }
 
 test "an account still adds up after the clock was set back" with scenarios {
   with_first_shift(() => {
-    first = work_shift(1)
+    work_shift(1)
+    first = accepted_at(1)
     move_clock(-2h)
-    _ = work_shift(2)
+    work_shift(2)
     move_clock(4h)
-    _ = work_shift(3)
+    work_shift(3)
     expect account("?since={first}") == ["1 to 3", "alum 3 100.000 0.000 3.000 0.000 0.000 97.000"]
     expect account("?until={first}") == ["2 to 2", "alum 1 99.000 0.000 1.000 0.000 0.000 98.000"]
   })
@@ -90,7 +89,8 @@ test "an account still adds up after the clock was set back" with scenarios {
 fn work_shift_on(date: Str, shift: Int) {
   noon = time.parse("{date}T12:00:00Z") else panic("that's a date")
   move_clock(noon - Clock.now())
-  expect work_shift(shift).starts_with(date)
+  work_shift(shift)
+  expect accepted_at(shift).starts_with(date)
 }
 
 // Returns the query for the time from the start of one month to the start of another.
@@ -146,7 +146,7 @@ test "whatever the clock does, an account counts each shift that's from outside 
     var times = List<Text>()
     for i, day in days {
       work_shift_on("2027-03-0{day}", i + 1)
-      times.push(person("cy").get("/shifts/{i + 1}").text_at("accepted.at"))
+      times.push(accepted_at(i + 1))
     }
 
     // Each period begins and ends at the very time of an acceptance. The times compare as text.

@@ -1,8 +1,6 @@
 import tasks
 import server/scenarios { anonymous }
-import ./plant {
-  correction_json, entry_json, person, record, refusal, voiding_json, with_first_shift,
-}
+import ./plant { enter, entry_json, person, record, refusal, with_first_shift }
 
 with scenarios
 
@@ -30,11 +28,11 @@ test "an entry needs a sign-in, a shift, a tank, a kind and a volume" {
     ann = person("ann")
     path = "/shifts/1/entries"
     expect anonymous().post(path, entry_json("dose", "1")).status() == 401
-    expect ann.post("/shifts/2/entries", entry_json("dose", "1")).status() == 404
+    expect enter("ann", "dose", "1", shift: 2).status() == 404
     expect ann.get("/shifts/2/entries").status() == 404
-    expect refusal(ann.post(path, entry_json("dose", "1", "lime"))) == "422 unknown_tank"
-    expect ann.post(path, entry_json("spill", "1")).status() == 400
-    expect ann.post(path, entry_json("dose", "-1")).status() == 400
+    expect refusal(enter("ann", "dose", "1", "lime")) == "422 unknown_tank"
+    expect enter("ann", "spill", "1").status() == 400
+    expect enter("ann", "dose", "-1").status() == 400
     expect ann.get(path).int_at("entries.size") == 0
   })
 }
@@ -65,11 +63,11 @@ test "a corrected or voided entry still shows what was first written" {
     ann = person("ann")
     record("dose", "21")
     expect ann.post("/shifts/1/entries/1/correct", `{"litres":12,"reason":" "}`).status() == 400
-    expect ann.post("/shifts/1/entries/2/correct", correction_json).status() == 404
-    expect ann.post("/shifts/1/entries/1/correct", correction_json).json_at("litres") == "12.000"
-    expect person("sam").post("/shifts/1/entries/1/void", voiding_json).status() == 200
-    expect refusal(ann.post("/shifts/1/entries/1/void", voiding_json)) == "409 entry_void"
-    expect refusal(ann.post("/shifts/1/entries/1/correct", correction_json)) == "409 entry_void"
+    expect plant.correct("ann", 2, "12").status() == 404
+    expect plant.correct("ann", 1, "12").json_at("litres") == "12.000"
+    expect plant.void("sam", 1).status() == 200
+    expect refusal(plant.void("ann", 1)) == "409 entry_void"
+    expect refusal(plant.correct("ann", 1, "12")) == "409 entry_void"
 
     listed = ann.get("/shifts/1/entries")
     expect listed.json_at("entries.0.original_litres") == "21.000"
@@ -80,27 +78,20 @@ test "a corrected or voided entry still shows what was first written" {
 
 test "only its author, the shift's operator or a supervisor amends an entry" {
   with_first_shift(() => {
-    expect person("bo").post("/shifts/1/entries", entry_json("dose", "1")).status() == 201
-    cy = person("cy")
-    expect refusal(cy.post("/shifts/1/entries/1/correct", correction_json)) == "403 not_your_entry"
-    expect refusal(cy.post("/shifts/1/entries/1/void", voiding_json)) == "403 not_your_entry"
-    for name in ["bo", "ann", "sam"] {
-      expect person(name).post("/shifts/1/entries/1/correct", correction_json).status() == 200
-    }
+    record("dose", "1", by: "bo")
+    expect refusal(plant.correct("cy", 1, "12")) == "403 not_your_entry"
+    expect refusal(plant.void("cy", 1)) == "403 not_your_entry"
+    for name in ["bo", "ann", "sam"] { expect plant.correct(name, 1, "12").status() == 200 }
   })
 }
 
 test "an entry takes ten corrections, and can then still be voided" {
   with_first_shift(() => {
-    ann = person("ann")
-    path = "/shifts/1/entries/1"
     record("dose", "21")
-    for _ in 0..10 {
-      expect ann.post("{path}/correct", correction_json).status() == 200
-    }
+    for _ in 0..10 { expect plant.correct("ann", 1, "12").status() == 200 }
 
-    expect refusal(ann.post("{path}/correct", correction_json)) == "409 too_many_corrections"
-    expect ann.post("{path}/void", voiding_json).status() == 200
+    expect refusal(plant.correct("ann", 1, "12")) == "409 too_many_corrections"
+    expect plant.void("ann", 1).status() == 200
   })
 }
 
@@ -122,11 +113,10 @@ test "a move needs a sign-in, a shift, a tank's name and a reason" {
 
 test "when two corrections and a voiding race, just those that were confirmed are kept" {
   with_first_shift(() => {
-    expect person("bo").post("/shifts/1/entries", entry_json("dose", "1")).status() == 201
+    record("dose", "1", by: "bo")
     names = ["ann", "bo", "sam"]
     replies = simulate(only: [], () => tasks.map_index(3, i => {
-      (action, body) = if i == 2 { ("void", voiding_json) } else { ("correct", correction_json) }
-      person(names[i]).post("/shifts/1/entries/1/{action}", body)
+      if i == 2 { plant.void(names[i], 1) } else { plant.correct(names[i], 1, "12") }
     }))
 
     // Nothing changes once it's void.

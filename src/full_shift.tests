@@ -1,14 +1,10 @@
 // A shift that has all of its 10,000 entries.
 import server/scenarios { Reply }
-import ./plant { person }
+import ./plant { enter, void }
 
 fn pending_message(reply: Reply) -> Text {
   expect plant.refusal(reply) == "409 handover_pending"
   reply.text_at("message")
-}
-
-fn void(by: Str, number: Int) -> Reply {
-  person(by).post("/shifts/1/entries/{number}/void", plant.voiding_json)
 }
 
 test "a full shift that's on offer advises withdrawing it only to those who can" with scenarios {
@@ -16,10 +12,8 @@ test "a full shift that's on offer advises withdrawing it only to those who can"
   plant.with_server(() => {
     advice = "Withdraw the handover first."
     plant.add_tank("alum")
-    expect person("sam").post("/shifts", "").status() == 201
-    for _ in 0..9_999 {
-      expect person("ann").post("/shifts/1/entries", plant.entry_json("dose", "0")).status() == 201
-    }
+    plant.start_first_shift(by: "sam")
+    for _ in 0..9_999 { expect enter("ann", "dose", "0").status() == 201 }
 
     expect plant.offer("sam", to: "bo").status() == 201
     expect pending_message(void("ann", 1)) == advice
@@ -34,7 +28,6 @@ test "a full shift that's on offer advises withdrawing it only to those who can"
     for by in ["bo", "sam", "sue"] { expect pending_message(void(by, 1)) == advice }
 
     // Only a correction, a move or a voiding is told otherwise.
-    expect pending_message(person("ann").post("/shifts/1/entries", plant.entry_json("dip", "100")))
-      == advice
+    expect pending_message(enter("ann", "dip", "100")) == advice
   })
 }

@@ -1,8 +1,5 @@
 import server/scenarios
-import ./plant
-import ./plant {
-  correction_json, entry_json, person, record, refusal, voiding_json, with_first_shift,
-}
+import ./plant { correct, enter, person, record, refusal, void, with_first_shift }
 
 with scenarios
 
@@ -29,10 +26,10 @@ test "a supervisor can offer it for them, but not to either of the two" {
 }
 
 fn expect_entries_refused(expected: Str) {
-  for client in [person("ann"), person("sam")] {
-    expect refusal(client.post("/shifts/1/entries", entry_json("dose", "1"))) == expected
-    expect refusal(client.post("/shifts/1/entries/1/correct", correction_json)) == expected
-    expect refusal(client.post("/shifts/1/entries/1/void", voiding_json)) == expected
+  for name in ["ann", "sam"] {
+    expect refusal(enter(name, "dose", "1")) == expected
+    expect refusal(correct(name, 1, "12")) == expected
+    expect refusal(void(name, 1)) == expected
   }
 }
 
@@ -114,7 +111,7 @@ test "a discrepancy stops the handover until the mistake is corrected" {
     expect plant.offer("ann", to: "bo").status() == 201
     expect refusal(plant.accept("bo")) == "409 out_of_tolerance"
     expect plant.withdraw("bo").status() == 204
-    expect person("ann").post("/shifts/1/entries/1/correct", correction_json).status() == 200
+    expect correct("ann", 1, "12").status() == 200
     expect plant.offer("ann", to: "bo").status() == 201
     expect plant.accept("bo", number: 2).status() == 200
   })

@@ -2,16 +2,10 @@
 import tasks
 import server/scenarios { anonymous, start }
 import ./plant {
-  approve, correction_json, entry_json, loss_json, person, record, refusal, voiding_json,
-  with_first_shift,
+  approve, correct, enter, entry_json, loss_json, person, record, refusal, void, with_first_shift,
 }
 
 with scenarios
-
-// Has someone record a loss of 10 litres in shift 1.
-fn record_loss(by: Str = "ann") {
-  expect person(by).post("/shifts/1/entries", loss_json("10")).status() == 201
-}
 
 test "a loss needs a note that says what happened" {
   with_first_shift(() => {
@@ -21,7 +15,7 @@ test "a loss needs a note that says what happened" {
       expect ann.post("/shifts/1/entries", loss_json("10", note: note)).status() == 400
     }
 
-    saved = ann.post("/shifts/1/entries", loss_json("10"))
+    saved = enter("ann", "loss", "10")
     expect saved.status() == 201 and saved.int_at("number") == 1
     expect saved.text_at("kind") == "loss" and saved.text_at("note") == "Split hose"
   })
@@ -31,19 +25,19 @@ test "a tank needs a dip after a loss, unless that's void" {
   with_first_shift(() => {
     ann = person("ann")
     record("dip", "100")
-    record_loss()
+    record("loss", "10")
     shift = ann.get("/shifts/1")
     expect shift.text_at("tanks.0.verdict") == "no_closing_dip"
     expect shift.json_at("tanks.0.expected_stock") == "100.000"
 
-    expect ann.post("/shifts/1/entries/2/void", voiding_json).status() == 200
+    expect void("ann", 2).status() == 200
     expect ann.get("/shifts/1").text_at("tanks.0.verdict") == "balanced"
   })
 }
 
 test "a supervisor approves a loss at its present volume, in an open shift" {
   with_first_shift(() => {
-    record_loss()
+    record("loss", "10")
     record("dip", "100")
     expect anonymous().post("/shifts/1/entries/1/approve", `{"litres":10}`).status() == 401
     expect person("sam").post("/shifts/1/entries/1/approve", "\{}").status() == 400
@@ -67,7 +61,7 @@ test "a supervisor approves a loss at its present volume, in an open shift" {
 
 test "an approval may name the tank of a loss that was never moved, and has to spell it well" {
   with_first_shift(() => {
-    record_loss()
+    record("loss", "10")
     for tank in ["null", "1", `""`, `"Alum"`, "\"{"x".repeat(41)}\""] {
       body = "\{\"litres\":10,\"tank\":{tank}}"
       expect person("sam").post("/shifts/1/entries/1/approve", body).status() == 400
@@ -80,11 +74,9 @@ test "an approval may name the tank of a loss that was never moved, and has to s
 
 test "nobody approves a loss that they recorded, or have ever corrected" {
   with_first_shift(() => {
-    record_loss(by: "sam")
+    record("loss", "10", by: "sam")
     expect refusal(approve("sam", 1, "10")) == "403 own_loss"
-    for name in ["sue", "ann"] {
-      expect person(name).post("/shifts/1/entries/1/correct", correction_json).status() == 200
-    }
+    for name in ["sue", "ann"] { expect correct(name, 1, "12").status() == 200 }
 
     expect refusal(approve(each("sam", "sue"), 1, "12")) == "403 own_loss"
   })
@@ -92,14 +84,13 @@ test "nobody approves a loss that they recorded, or have ever corrected" {
 
 test "any correction or voiding cancels an approval, which is still listed" {
   with_first_shift(() => {
-    ann = person("ann")
-    record_loss()
+    record("loss", "10")
     expect approve("sam", 1, "10").status() == 200
-    same = ann.post("/shifts/1/entries/1/correct", `{"litres":10,"reason":"Checked"}`)
+    same = correct("ann", 1, "10")
     expect same.json_at("is_approved") == "false" and same.int_at("approvals.size") == 1
     expect approve("sam", 1, "10").json_at("is_approved") == "true"
 
-    voided = ann.post("/shifts/1/entries/1/void", voiding_json)
+    voided = void("ann", 1)
     expect voided.json_at("is_approved") == "false" and voided.int_at("approvals.size") == 2
     expect refusal(approve("sue", 1, "10")) == "409 entry_void"
   })
@@ -108,7 +99,7 @@ test "any correction or voiding cancels an approval, which is still listed" {
 test "a move cancels an approval, even once the loss is moved back" {
   with_first_shift(() => {
     plant.add_tank("hypo")
-    record_loss()
+    record("loss", "10")
     expect approve("sam", 1, "10").status() == 200
     for tank in ["hypo", "alum"] {
       moved = plant.move("ann", 1, tank)
@@ -127,7 +118,7 @@ test "a move cancels an approval, even once the loss is moved back" {
 test "nobody approves a loss that they have ever moved" {
   with_first_shift(() => {
     plant.add_tank("hypo")
-    record_loss()
+    record("loss", "10")
     expect plant.move("sam", 1, "hypo").status() == 200
     expect refusal(approve("sam", 1, "10")) == "403 own_loss"
     expect plant.move("ann", 1, "alum").status() == 200
@@ -139,9 +130,9 @@ test "nobody approves a loss that they have ever moved" {
 test "only a loss shows approvals, which outlast a restart and their supervisor's role" {
   with_first_shift(() => {
     ann = person("ann")
-    loss = ann.post("/shifts/1/entries", loss_json("10"))
+    loss = enter("ann", "loss", "10")
     expect loss.json_at("is_approved") == "false" and loss.json_at("approvals") == "[]"
-    expect not ann.post("/shifts/1/entries", entry_json("dose", "1")).body.contains("approv")
+    expect not enter("ann", "dose", "1").body.contains("approv")
 
     approved = approve("sam", 1, "10")
     start(["SUPERVISORS=sue"])
@@ -151,10 +142,10 @@ test "only a loss shows approvals, which outlast a restart and their supervisor'
 
 test "when two approvals race a correction, the new volume is never left approved" {
   with_first_shift(() => {
-    record_loss()
+    record("loss", "10")
     statuses = simulate(only: [], () => tasks.map_index(3, i => {
       if i < 2 { return approve(["sam", "sue"][i], 1, "10").status() }
-      person("ann").post("/shifts/1/entries/1/correct", correction_json).status()
+      correct("ann", 1, "12").status()
     }))
 
     expect statuses[2] == 200
@@ -168,7 +159,7 @@ test "when two approvals race a correction, the new volume is never left approve
 test "when two moves race an approval, the loss is moved once, and counts only for a tank it named" {
   with_first_shift(() => {
     plant.add_tank("hypo")
-    record_loss()
+    record("loss", "10")
     named: Str? = each(none, "alum", "hypo")
     replies = simulate(only: [], () => tasks.map_index(3, i => {
       if i == 2 { return approve("sam", 1, "10", tank: named) }
@@ -201,10 +192,7 @@ fn amend(amendments: Amendments) {
   for amendment in amendments {
     match amendment {
       :move(tank) => _ = plant.move("ann", 1, tank.name)
-      :correct(litres) => {
-        body = "\{\"litres\":{litres},\"reason\":\"Measured again\"}"
-        expect person("ann").post("/shifts/1/entries/1/correct", body).status() == 200
-      }
+      :correct(litres) => expect correct("ann", 1, "{litres}").status() == 200
     }
   }
 }
@@ -216,7 +204,7 @@ test "an approval writes off what its supervisor read, or nothing" (
 ) {
   with_first_shift(() => {
     plant.add_tank("hypo")
-    record_loss()
+    record("loss", "10")
     amend(earlier)
     seen = person("sam").get("/shifts/1/entries")
     (litres, tank) = (seen.json_at("entries.0.litres"), seen.text_at("entries.0.tank"))

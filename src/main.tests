@@ -4,7 +4,7 @@ import tasks
 import server/access_test { Customer }
 import server/request_search
 import server/scenarios
-import ./plant { entry_json, person, record, with_first_shift }
+import ./plant { correct, enter, person, record, void, with_first_shift }
 
 with scenarios
 
@@ -20,9 +20,7 @@ test "when a dose races a handover, it's either counted or refused" {
   with_first_shift(() => {
     record("dip", "100")
     statuses = simulate(only: [], () => tasks.map_index(2, i => {
-      if i == 0 {
-        return person("cy").post("/shifts/1/entries", entry_json("dose", "9")).status()
-      }
+      if i == 0 { return enter("cy", "dose", "9").status() }
 
       expect plant.offer("ann", to: "bo").status() == 201
       plant.accept("bo").status()
@@ -106,14 +104,14 @@ fn set_up_plant(name: Str) -> Customer {
   expect sam.patch("/tanks/alum", `{"tolerance":3}`).status() == 200
   dose = json.object().put("kind", "dose").put("tank", "alum").put("litres", 1).put("note", name)
   expect ann.post("/shifts/{shift}/entries", dose.finish()).status() == 201
-  expect ann.post("/shifts/{shift}/entries/1/correct", plant.correction_json).status() == 200
+  expect correct("ann", 1, "12", shift).status() == 200
   expect plant.move("ann", 1, "hypo", shift).status() == 200
-  expect ann.post("/shifts/{shift}/entries/1/void", plant.voiding_json).status() == 200
+  expect void("ann", 1, shift).status() == 200
 
   // The correction leaves this loss ready to be approved again.
   expect ann.post("/shifts/{shift}/entries", plant.loss_json("12", note: name)).status() == 201
   expect plant.approve("sam", 2, "12", shift).status() == 200
-  expect ann.post("/shifts/{shift}/entries/2/correct", plant.correction_json).status() == 200
+  expect correct("ann", 2, "12", shift).status() == 200
   record("dose", "1")
   record("dip", "90")
   record("dip", "100", "hypo")

@@ -86,14 +86,8 @@ fn Model.matches(self, tank: TankId) -> Bool {
 }
 
 fn Model.enter(edit self, author: Person, tank: TankId, kind: Kind, litres: Int) {
-  body = if kind is :loss {
-    plant.loss_json("{litres}", tank.name)
-  } else {
-    plant.entry_json(kind.name, "{litres}", tank.name)
-  }
-
-  expect person(author.name).post("/shifts/{@shift}/entries", body).int_at("number")
-    == @lines.size + 1
+  reply = plant.enter(author.name, kind.name, "{litres}", tank.name, @shift)
+  expect reply.int_at("number") == @lines.size + 1
   @lines.push(Line { author, first_tank: tank, tank, kind, first_litres: litres, litres })
 }
 
@@ -101,11 +95,9 @@ fn Model.enter(edit self, author: Person, tank: TankId, kind: Kind, litres: Int)
 fn Model.amend(edit self, by: Person, choice: u8, litres: Int?) {
   if @lines.is_empty() { return }
   at = Int(choice) % @lines.size
-  path = "/shifts/{@shift}/entries/{at + 1}"
   reply = match litres {
-    some(n) => person(by.name)
-      .post("{path}/correct", json.object().put("litres", n).put("reason", "Misread").finish())
-    none => person(by.name).post("{path}/void", plant.voiding_json)
+    some(n) => plant.correct(by.name, at + 1, "{n}", @shift)
+    none => plant.void(by.name, at + 1, @shift)
   }
 
   edit line = @lines[at]

@@ -1,12 +1,12 @@
 // Two shifts on one server, in which losses are moved while a supervisor approves them. These are
 // the owner's own cases.
 import server/scenarios { start }
-import ./plant { approve, figures, loss_json, move, person, record, refusal }
+import ./plant { approve, figures, hand_over, move, person, record, refusal }
 
 with scenarios
 
 fn approve_too_late() {
-  expect person("ann").post("/shifts/1/entries", loss_json("300", "alum-1")).status() == 201
+  record("loss", "300", "alum-1")
   record("dip", "1000", "alum-1")
   record("dip", "500", "alum-2")
   expect move("ann", 1, "alum-2").status() == 200
@@ -25,12 +25,11 @@ fn approve_and_hand_over() {
   expect approve("sam", 1, "300", tank: "alum-2").status() == 200
   expect figures(["lost", "unexplained"], tank: 1) == "300.000 0.000"
   expect refusal(approve("sue", 1, "300", tank: "alum-1")) == "409 already_approved"
-  expect plant.offer("ann", to: "bo").status() == 201
-  expect plant.accept("bo").status() == 200
+  hand_over("ann", to: "bo")
 }
 
 fn resend_an_approval() {
-  expect person("bo").post("/shifts/2/entries", loss_json("20", "alum-1")).status() == 201
+  record("loss", "20", "alum-1", by: "bo")
   with_key = person("sam").with_header("idempotency-key", "key")
   first = with_key.post("/shifts/2/entries/1/approve", `{"litres":20}`)
   expect first.status() == 200
@@ -48,10 +47,7 @@ fn resend_an_approval() {
 
 // Runs a scene in which shift 1 has three entries and has been accepted, and shift 2 is open.
 pub fn after_two_moved_losses(scene: fn()) {
-  plant.with_server(() => {
-    plant.add_tank("alum-1", stock: "1000", tolerance: "5")
-    plant.add_tank("alum-2", stock: "800", tolerance: "5")
-    expect person("ann").post("/shifts", "").status() == 201
+  plant.with_two_tanks(() => {
     approve_too_late()
     approve_and_hand_over()
     resend_an_approval()

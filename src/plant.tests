@@ -4,6 +4,8 @@ import json
 import server/scenarios { Reply, TestClient, as_user }
 import ./main
 
+// ## The server, and who calls it
+
 pub fn token_of(name: Str) -> Text { "token-of-{name}-for-the-tests" }
 
 pub fn tokens_setting(names: [Str]) -> Text {
@@ -22,6 +24,8 @@ pub fn person(name: Str) -> TestClient {
 // Returns a refusal's status and code, as in "409 name_taken".
 pub fn refusal(reply: Reply) -> Text { "{reply.status()} {reply.text_at("error")}" }
 
+// ## Setting up a plant
+
 pub fn tank_json(name: Str, stock: Str = "100", tolerance: Str = "2") -> Text {
   """
     \{"name":"{name}","chemical":"Alum","opening_stock":{stock},"tolerance":{tolerance}}
@@ -32,27 +36,35 @@ pub fn add_tank(name: Str, stock: Str = "100", tolerance: Str = "2") {
   expect person("sam").post("/tanks", tank_json(name, stock, tolerance)).status() == 201
 }
 
+pub fn start_first_shift(by: Str = "ann") { expect person(by).post("/shifts", "").status() == 201 }
+
 // Runs a scene in which Ann has started shift 1, and the tank "alum" has 100 litres and a tolerance
 // of 2.
 pub fn with_first_shift(scene: fn()) {
   with_server(() => {
     add_tank("alum")
-    expect person("ann").post("/shifts", "").status() == 201
+    start_first_shift()
     scene()
   })
 }
+
+// Runs a scene in which Ann has started shift 1, with two tanks that are easily mixed up.
+pub fn with_two_tanks(scene: fn()) {
+  with_server(() => {
+    add_tank("alum-1", stock: "1000", tolerance: "5")
+    add_tank("alum-2", stock: "800", tolerance: "5")
+    start_first_shift()
+    scene()
+  })
+}
+
+// ## Entries
+// A helper that returns a Reply only sends its request. One that returns nothing has to succeed.
 
 pub fn entry_json(kind: Str, litres: Str, tank: Str = "alum") -> Text {
   """
     \{"kind":"{kind}","tank":"{tank}","litres":{litres}}
     """
-}
-
-// Has Ann make an entry in the current shift.
-pub fn record(kind: Str, litres: Str, tank: Str = "alum") {
-  ann = person("ann")
-  shift = ann.get("/shifts/current").int_at("number")
-  expect ann.post("/shifts/{shift}/entries", entry_json(kind, litres, tank)).status() == 201
 }
 
 pub fn loss_json(litres: Str, tank: Str = "alum", note: Str = "Split hose") -> Text {
@@ -61,12 +73,25 @@ pub fn loss_json(litres: Str, tank: Str = "alum", note: Str = "Split hose") -> T
     """
 }
 
-pub const correction_json = `{"litres":12,"reason":"Misread the meter"}`
-pub const voiding_json = `{"reason":"Entered twice"}`
+pub fn enter(by: Str, kind: Str, litres: Str, tank: Str = "alum", shift: Int = 1) -> Reply {
+  body = if kind == "loss" { loss_json(litres, tank) } else { entry_json(kind, litres, tank) }
+  person(by).post("/shifts/{shift}/entries", body)
+}
 
-pub fn approve(by: Str, number: Int, litres: Str, shift: Int = 1, tank: Str? = none) -> Reply {
-  named = if tank is some(name) { ",\"tank\":{json.quote(name)}" } else { "" }
-  person(by).post("/shifts/{shift}/entries/{number}/approve", "\{\"litres\":{litres}{named}}")
+// Makes an entry in the current shift.
+pub fn record(kind: Str, litres: Str, tank: Str = "alum", by: Str = "ann") {
+  shift = person(by).get("/shifts/current").int_at("number")
+  expect enter(by, kind, litres, tank, shift).status() == 201
+}
+
+pub fn correction_json(litres: Str) -> Text {
+  """
+    \{"litres":{litres},"reason":"Misread the meter"}
+    """
+}
+
+pub fn correct(by: Str, number: Int, litres: Str, shift: Int = 1) -> Reply {
+  person(by).post("/shifts/{shift}/entries/{number}/correct", correction_json(litres))
 }
 
 pub fn move_json(tank: Str, reason: Str = "Wrong tank") -> Text {
@@ -76,6 +101,19 @@ pub fn move_json(tank: Str, reason: Str = "Wrong tank") -> Text {
 pub fn move(by: Str, number: Int, tank: Str, shift: Int = 1) -> Reply {
   person(by).post("/shifts/{shift}/entries/{number}/move", move_json(tank))
 }
+
+pub const voiding_json = `{"reason":"Entered twice"}`
+
+pub fn void(by: Str, number: Int, shift: Int = 1) -> Reply {
+  person(by).post("/shifts/{shift}/entries/{number}/void", voiding_json)
+}
+
+pub fn approve(by: Str, number: Int, litres: Str, shift: Int = 1, tank: Str? = none) -> Reply {
+  named = if tank is some(name) { ",\"tank\":{json.quote(name)}" } else { "" }
+  person(by).post("/shifts/{shift}/entries/{number}/approve", "\{\"litres\":{litres}{named}}")
+}
+
+// ## Handovers
 
 pub fn offer(by: Str, to: Str, shift: Int = 1) -> Reply {
   person(by).post("/shifts/{shift}/handovers", json.object().put("to", to).finish())
@@ -88,6 +126,15 @@ pub fn withdraw(by: Str, shift: Int = 1, number: Int = 1) -> Reply {
 pub fn accept(by: Str, shift: Int = 1, number: Int = 1) -> Reply {
   person(by).post("/shifts/{shift}/handovers/{number}/accept", "")
 }
+
+// Offers a shift, and has it accepted.
+pub fn hand_over(by: Str, to: Str, shift: Int = 1) {
+  offered = offer(by, to, shift)
+  expect offered.status() == 201
+  expect accept(to, shift, offered.int_at("number")).status() == 200
+}
+
+// ## Reading the journal
 
 const account_fields = [
   "shifts", "opening_stock", "delivered", "dosed", "lost", "unexplained", "closing_stock",

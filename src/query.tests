@@ -1,7 +1,7 @@
 // A slip in a query is refused, and never taken for a request for everything.
 import server/scenarios { anonymous }
 import ./moved_loss { after_two_moved_losses }
-import ./plant { account, person }
+import ./plant { account, hand_over, person }
 
 with scenarios
 
@@ -131,7 +131,7 @@ test "every part of a query is either used or refused" (parts: Parts) {
       plant.record("dip", "100")
     }
 
-    expect plant.offer("ann", to: "bo").status() == 201 and plant.accept("bo").status() == 200
+    hand_over("ann", to: "bo")
 
     names = parts.filter_map(part => part.spell().0)
     query = parts.map(part => part.spell().1).join("&")

@@ -12,7 +12,13 @@ fn Write.send(self, key: Str = "key") -> Reply {
 }
 
 const dose = Write { by: "ann", path: "/shifts/1/entries", body: entry_json("dose", "150") }
-const correction = Write { by: "ann", path: "/shifts/1/entries/1/correct", body: correction_json }
+
+const correction = Write {
+  by: "ann",
+  path: "/shifts/1/entries/1/correct",
+  body: correction_json("12"),
+}
+
 const move = Write { by: "ann", path: "/shifts/1/entries/1/move", body: plant.move_json("hypo") }
 const offer = Write { by: "ann", path: "/shifts/1/handovers", body: `{"to":"bo"}` }
 
@@ -26,7 +32,7 @@ fn whole_shift() -> List<Write> {
     Write { by: "ann", path: "/shifts" },
     Write { by: "ann", path: "/shifts/1/entries", body: entry_json("dose", "21") },
     correction,
-    Write { ..correction, body: `{"litres":10,"reason":"Misread it again"}` },
+    Write { ..correction, body: correction_json("10") },
     Write { by: "sam", path: "/tanks", body: plant.tank_json("hypo") },
     move,
     Write { ..move, body: plant.move_json("alum") },
@@ -102,7 +108,7 @@ test "whatever fails, a move is made once" {
 
 test "whatever fails, a loss is approved once" {
   with_first_shift(() => {
-    expect person("ann").post("/shifts/1/entries", plant.loss_json("5")).status() == 201
+    record("loss", "5")
     approval = Write { by: "sam", path: "/shifts/1/entries/1/approve", body: `{"litres":5}` }
     send_through_failures(approval, 200)
     expect person("cy").get("/shifts/1/entries").int_at("entries.0.approvals.size") == 1
@@ -144,7 +150,7 @@ test "a retried offer gets its first reply, even if the incoming operator has le
 
 test "a retry of a refused write is tried afresh" {
   plant.with_server(() => {
-    expect person("ann").post("/shifts", "").status() == 201
+    plant.start_first_shift()
     expect plant.refusal(dose.send()) == "422 unknown_tank"
     plant.add_tank("alum")
     for _ in 0..2 {

@@ -1,6 +1,6 @@
 // The proofs stop at what's saved. These check what a later reviewer is shown of it.
 import server/scenarios { Reply, start, wait }
-import ./plant { entry_json, person, record, with_first_shift }
+import ./plant { entry_json, hand_over, person, record, void, with_first_shift }
 
 with scenarios
 
@@ -18,7 +18,7 @@ fn an_hour_later(name: Str, path: Str, body: Str) {
 test "an accepted shift shows who did each thing, and when" {
   with_first_shift(() => {
     an_hour_later("cy", "/shifts/1/entries", entry_json("dose", "21"))
-    an_hour_later("ann", "/shifts/1/entries/1/correct", plant.correction_json)
+    an_hour_later("ann", "/shifts/1/entries/1/correct", plant.correction_json("12"))
     an_hour_later("sam", "/shifts/1/entries/1/void", plant.voiding_json)
     record("dip", "101")
     an_hour_later("ann", "/shifts/1/handovers", `{"to":"cy","note":"Declined"}`)
@@ -53,8 +53,7 @@ test "shifts are listed newest first, a page at a time" {
   with_first_shift(() => {
     for i, to in ["bo", "cy"] {
       record("dip", "100")
-      expect plant.offer("sam", to, shift: i + 1).status() == 201
-      expect plant.accept(to, shift: i + 1).status() == 200
+      hand_over("sam", to, shift: i + 1)
     }
 
     first = person("ann").get("/shifts?limit=2")
@@ -72,7 +71,7 @@ test "a supervisor's powers end with their role, and their name stays on what th
     start(["SUPERVISORS=bo,cy"])
     sam = person("sam")
     expect sam.patch("/tanks/alum", `{"tolerance":50}`).status() == 403
-    expect sam.post("/shifts/1/entries/1/void", plant.voiding_json).status() == 403
+    expect void("sam", 1).status() == 403
     expect plant.offer("sam", to: "bo").status() == 403
     expect sam.get("/tanks").text_at("tanks.0.configured.by") == "sam"
 
@@ -93,8 +92,7 @@ test "an accepted shift shows who set the tolerance that let it through" {
     wait(1h)
     body = each(`{"opening_stock":101}`, `{"opening_stock":101,"tolerance":50}`)
     expect person("cy").patch("/tanks/alum", body).status() == 200
-    expect plant.offer("ann", to: "bo").status() == 201
-    expect plant.accept("bo").status() == 200
+    hand_over("ann", to: "bo")
 
     shift = person("bo").get("/shifts/1")
     expect signature(shift, "tanks.0.configured") == "cy at 11"

@@ -1,25 +1,10 @@
 // Three shifts on one server, beginning with a spill. These are the owner's own cases.
-import server/scenarios { Reply, start, wait }
-import ./plant { account, approve, entry_json, figures, loss_json, person, record, refusal }
+import server/scenarios { start, wait }
+import ./plant {
+  account, approve, correct, enter, entry_json, figures, hand_over, person, record, refusal, void,
+}
 
 with scenarios
-
-fn enter(by: Str, shift: Int, body: Str) -> Int {
-  person(by).post("/shifts/{shift}/entries", body).int_at("number")
-}
-
-fn correct(by: Str, shift: Int, number: Int, litres: Int) -> Reply {
-  body = "\{\"litres\":{litres},\"reason\":\"Measured again\"}"
-  reply = person(by).post("/shifts/{shift}/entries/{number}/correct", body)
-  expect reply.status() == 200
-  reply
-}
-
-fn hand_over(shift: Int, from: Str, to: Str) {
-  wait(1s)
-  number = plant.offer(from, to, shift).int_at("number")
-  expect plant.accept(to, shift, number).status() == 200
-}
 
 fn record_the_spill() {
   record("delivery", "500")
@@ -29,7 +14,7 @@ fn record_the_spill() {
     == "1300.000 -302.000 -302.000 out_of_tolerance"
 
   expect person("ann").post("/shifts/1/entries", entry_json("loss", "300")).status() == 400
-  expect enter("ann", 1, loss_json("300")) == 4
+  expect enter("ann", "loss", "300").int_at("number") == 4
   expect figures(["unexplained", "verdict"]) == "null no_closing_dip"
   record("dip", "998")
   expect figures(["lost", "verdict"]) == "0.000 out_of_tolerance"
@@ -47,21 +32,22 @@ fn approve_the_spill() {
 }
 
 fn correct_the_spill_and_hand_over() {
-  corrected = correct("sam", 1, 4, 310)
+  corrected = correct("sam", 4, "310")
+  expect corrected.status() == 200
   expect figures(["lost"]) == "0.000" and corrected.json_at("is_approved") == "false"
   expect corrected.json_at("approvals.0.litres") == "300.000"
   expect refusal(approve("sam", 4, "310")) == "403 own_loss"
   expect approve("sue", 4, "310").status() == 200
   expect figures(["unexplained", "verdict"]) == "8.000 out_of_tolerance"
 
-  _ = correct("ann", 1, 4, 300)
+  expect correct("ann", 4, "300").status() == 200
   expect figures(["lost"]) == "0.000"
   expect plant.offer("ann", to: "bo").status() == 201
   expect refusal(plant.accept("bo")) == "409 out_of_tolerance"
   expect refusal(approve("sue", 4, "300")) == "409 handover_pending"
   expect plant.withdraw("ann").status() == 204
   expect approve("sue", 4, "300").status() == 200
-  hand_over(1, from: "ann", to: "bo")
+  hand_over("ann", to: "bo")
 
   entries = person("cy").get("/shifts/1/entries")
   expect entries.int_at("entries.3.approvals.size") == 3
@@ -74,49 +60,51 @@ fn correct_the_spill_and_hand_over() {
 }
 
 fn work_a_shift_with_no_supervisor() {
-  expect enter("bo", 2, entry_json("dose", "100")) == 1
-  expect enter("bo", 2, entry_json("dip", "608")) == 2
+  expect enter("bo", "dose", "100", shift: 2).int_at("number") == 1
+  expect enter("bo", "dip", "608", shift: 2).int_at("number") == 2
   expect figures(["unexplained", "verdict"]) == "-290.000 out_of_tolerance"
 
-  _ = correct("bo", 2, 2, 894)
-  expect enter("bo", 2, loss_json("3", note: "Drip at the valve")) == 3
-  expect enter("bo", 2, entry_json("dip", "894")) == 4
+  expect correct("bo", 2, "894", shift: 2).status() == 200
+  expect enter("bo", "loss", "3", shift: 2).int_at("number") == 3
+  expect enter("bo", "dip", "894", shift: 2).int_at("number") == 4
   expect figures(["lost", "unexplained", "verdict"]) == "0.000 -4.000 balanced"
-  hand_over(2, from: "bo", to: "ann")
+  hand_over("bo", to: "ann", shift: 2)
   expect refusal(approve("sam", 3, "3", shift: 2)) == "409 shift_accepted"
 }
 
 fn work_a_shift_with_a_new_tank() {
   plant.add_tank("hypo", stock: "400", tolerance: "2")
-  expect enter("sam", 3, loss_json("40", "hypo")) == 1
+  expect enter("sam", "loss", "40", "hypo", shift: 3).int_at("number") == 1
   expect refusal(approve("sam", 1, "40", shift: 3)) == "403 own_loss"
   expect approve("sue", 1, "40", shift: 3).status() == 200
   expect figures(["lost"], tank: 1) == "40.000"
-  expect person("ann").post("/shifts/3/entries/1/void", plant.voiding_json).status() == 200
+  expect void("ann", 1, shift: 3).status() == 200
   expect figures(["lost"], tank: 1) == "0.000"
   for by in ["sam", "sue"] {
     expect refusal(approve(by, 1, "40", shift: 3)) == "409 entry_void"
   }
 
-  expect enter("ann", 3, loss_json("20", "hypo")) == 2
+  expect enter("ann", "loss", "20", "hypo", shift: 3).int_at("number") == 2
   expect approve("sam", 2, "20", shift: 3).status() == 200
   record("dose", "30", "hypo")
   record("dip", "351", "hypo")
   expect figures(["discrepancy", "lost", "unexplained"], tank: 1) == "-19.000 20.000 1.000"
   record("dose", "50")
   record("dip", "840")
-  hand_over(3, from: "ann", to: "bo")
-  expect enter("bo", 4, entry_json("dose", "70")) == 1
+  hand_over("ann", to: "bo", shift: 3)
+  expect enter("bo", "dose", "70", shift: 4).int_at("number") == 1
 }
 
 fn after_three_shifts(scene: fn()) {
   plant.with_server(() => {
     plant.add_tank("alum", stock: "1000", tolerance: "5")
-    expect person("ann").post("/shifts", "").status() == 201
+    plant.start_first_shift()
     record_the_spill()
     approve_the_spill()
     correct_the_spill_and_hand_over()
+    wait(1s)
     work_a_shift_with_no_supervisor()
+    wait(1s)
     work_a_shift_with_a_new_tank()
     scene()
   })

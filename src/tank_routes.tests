@@ -1,7 +1,6 @@
 import tasks
 import server/scenarios { anonymous, kill, start }
-import ./plant
-import ./plant { add_tank, person, refusal, tank_json, with_server }
+import ./plant { add_tank, hand_over, person, refusal, tank_json, with_server }
 
 with scenarios
 
@@ -89,7 +88,7 @@ test "while a shift is on offer, a change of both figures is refused whole" {
   with_server(() => {
     sam = person("sam")
     add_tank("alum", tolerance: "5")
-    expect person("ann").post("/shifts", "").status() == 201
+    plant.start_first_shift()
     plant.record("dip", "90")
     expect plant.offer("ann", to: "sam").status() == 201
     expect refusal(plant.accept("sam")) == "409 out_of_tolerance"
@@ -109,8 +108,7 @@ test "a corrected opening stock still shows what was first written, and who wrot
     start(["SUPERVISORS=sam,cy"])
     plant.record("dip", "60")
     expect person("cy").patch("/tanks/alum", `{"opening_stock":60}`).status() == 200
-    expect plant.offer("ann", to: "bo").status() == 201
-    expect plant.accept("bo").status() == 200
+    hand_over("ann", to: "bo")
 
     history = person("bo").get("/tanks/alum/history")
     expect history.status() == 200 and history.int_at("versions.size") == 1

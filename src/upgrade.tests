@@ -1,7 +1,7 @@
 // Opens data folders that earlier releases really wrote, less their padding.
 import server/scenarios { start }
 import ./main
-import ./plant { account, figures, person }
+import ./plant { account, figures, hand_over, person, record }
 
 with scenarios
 
@@ -36,11 +36,10 @@ test "a journal from before losses keeps its figures, counts in the account, and
         + `"original_litres":120.500,"note":"",`
         + `"recorded":{"by":"ann","at":"2027-01-06T09:17:38.949Z"},"corrections":[],"moves":[]}`
 
-    expect person("bo").post("/shifts/2/entries", plant.loss_json("77")).status() == 201
+    record("loss", "77", by: "bo")
     expect plant.approve("sam", 1, "77", shift: 2).status() == 200
-    plant.record("dip", "800")
-    expect plant.offer("bo", to: "ann", shift: 2).status() == 201
-    expect plant.accept("ann", shift: 2).status() == 200
+    record("dip", "800")
+    hand_over("bo", to: "ann", shift: 2)
     start([])
     expect person("cy").get("/shifts/1").body == shift.body
     expect account() == ["1 to 2", "alum 2 1000.000 0.000 120.500 77.000 -2.500 800.000"]

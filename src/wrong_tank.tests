@@ -1,25 +1,15 @@
 // Two shifts on one server, with entries against the wrong tank. These are the owner's own cases.
-import server/scenarios { Reply, start, wait }
-import ./plant { account, entry_json, figures, move, person, record, refusal }
+import server/scenarios { start, wait }
+import ./plant { account, correct, enter, figures, move, person, record, refusal, void }
 
 with scenarios
 
 // Returns a line of these figures for each of the first two tanks.
 fn both(fields: [Str]) -> List<Text> { [figures(fields, tank: 0), figures(fields, tank: 1)] }
 
-fn enter(by: Str, shift: Int, kind: Str, litres: Str, tank: Str) -> Reply {
-  reply = person(by).post("/shifts/{shift}/entries", entry_json(kind, litres, tank))
-  expect reply.status() == 201
-  reply
-}
-
-fn correct_delivery(by: Str, litres: Int) -> Reply {
-  body = "\{\"litres\":{litres},\"reason\":\"Misread the docket\"}"
-  person(by).post("/shifts/2/entries/3/correct", body)
-}
-
 fn move_a_dose() {
-  dose = enter("ann", 1, "dose", "120", "alum-1")
+  dose = enter("ann", "dose", "120", "alum-1")
+  expect dose.status() == 201
   record("dip", "998", "alum-1")
   record("dip", "681", "alum-2")
   expect both(["discrepancy"]) == ["118.000", "-119.000"]
@@ -48,12 +38,12 @@ fn try_bad_moves() {
   expect refusal(move("ann", 9, "alum-1")) == "404 not_found"
 
   record("dose", "5", "alum-1")
-  expect ann.post("/shifts/1/entries/4/void", plant.voiding_json).status() == 200
+  expect void("ann", 4).status() == 200
   expect refusal(move("ann", 4, "alum-2")) == "409 entry_void"
   expect ann.get("/shifts/1").body == shift
 }
 
-fn hand_over() {
+fn try_moves_during_and_after_the_handover() {
   expect plant.offer("ann", to: "bo").status() == 201
   expect refusal(move("ann", 1, "alum-1")) == "409 handover_pending"
   expect plant.accept("bo").status() == 200
@@ -66,8 +56,8 @@ fn hand_over() {
 }
 
 fn swap_two_dips() {
-  _ = enter("bo", 2, "dip", "680", "alum-1")
-  _ = enter("bo", 2, "dip", "997", "alum-2")
+  record("dip", "680", "alum-1", by: "bo")
+  record("dip", "997", "alum-2", by: "bo")
   expect move("bo", 1, "alum-2", shift: 2).status() == 200
   expect figures(["verdict"], tank: 0) == "no_closing_dip"
   expect figures(["closing_dip"], tank: 1) == "997.000"
@@ -76,12 +66,13 @@ fn swap_two_dips() {
 }
 
 fn move_a_delivery_twice() {
-  expect enter("cy", 2, "delivery", "500", "alum-1").int_at("number") == 3
+  delivery = enter("cy", "delivery", "500", "alum-1", shift: 2)
+  expect delivery.status() == 201 and delivery.int_at("number") == 3
   expect move("cy", 3, "alum-2", shift: 2).status() == 200
   expect figures(["closing_dip"], tank: 0) == "997.000"
   expect figures(["delivered", "verdict"], tank: 1) == "500.000 no_closing_dip"
 
-  expect correct_delivery("cy", 450).status() == 200
+  expect correct("cy", 3, "450", shift: 2).status() == 200
   plant.add_tank("alum-3", stock: "0")
   moved = move("sam", 3, "alum-3", shift: 2)
   expect moved.text_at("original_tank") == "alum-1" and moved.int_at("corrections.size") == 1
@@ -104,19 +95,16 @@ fn run_out_of_moves() {
   }
 
   expect refusal(move("bo", 3, "alum-1", shift: 2)) == "409 too_many_moves"
-  corrected = correct_delivery("bo", 460)
+  corrected = correct("bo", 3, "460", shift: 2)
   expect corrected.json_at("litres") == "460.000" and corrected.text_at("tank") == "alum-3"
   expect corrected.int_at("moves.size") == 10
 }
 
 test "doses, dips and deliveries are moved to the right tank, and keep their places" {
-  plant.with_server(() => {
-    plant.add_tank("alum-1", stock: "1000", tolerance: "5")
-    plant.add_tank("alum-2", stock: "800", tolerance: "5")
-    expect person("ann").post("/shifts", "").status() == 201
+  plant.with_two_tanks(() => {
     move_a_dose()
     try_bad_moves()
-    hand_over()
+    try_moves_during_and_after_the_handover()
     swap_two_dips()
     move_a_delivery_twice()
     run_out_of_moves()
@@ -126,7 +114,7 @@ test "doses, dips and deliveries are moved to the right tank, and keep their pla
 test "a dip can be moved to a tank that was set up after it was taken" {
   plant.with_server(() => {
     plant.add_tank("alum", tolerance: "5")
-    expect person("ann").post("/shifts", "").status() == 201
+    plant.start_first_shift()
     record("dose", "150")
     record("delivery", "500")
     record("dip", "440")
