@@ -95,22 +95,6 @@ test "an entry takes ten corrections, and can then still be voided" {
   })
 }
 
-test "a move needs a sign-in, a shift, a tank's name and a reason" {
-  with_first_shift(() => {
-    plant.add_tank("hypo")
-    record("dose", "1")
-    path = "/shifts/1/entries/1/move"
-    expect anonymous().post(path, plant.move_json("hypo")).status() == 401
-    expect refusal(plant.move("ann", 1, "hypo", shift: 2)) == "404 not_found"
-    for name in ["", "Hypo", "x".repeat(41)] { expect plant.move("ann", 1, name).status() == 400 }
-    for body in [`{"tank":"hypo"}`, `{"reason":"Why"}`, plant.move_json("hypo", "x".repeat(501))] {
-      expect person("ann").post(path, body).status() == 400
-    }
-
-    expect person("cy").get("/shifts/1/entries").json_at("entries.0.moves") == "[]"
-  })
-}
-
 test "when two corrections and a voiding race, just those that were confirmed are kept" {
   with_first_shift(() => {
     record("dose", "1", by: "bo")

@@ -2,7 +2,8 @@
 import tasks
 import server/scenarios { anonymous, start }
 import ./plant {
-  approve, correct, enter, entry_json, loss_json, person, record, refusal, void, with_first_shift,
+  approve, correct, enter, entry_json, figures, hand_over, loss_json, move, person, record, refusal,
+  void, with_first_shift,
 }
 
 with scenarios
@@ -102,16 +103,16 @@ test "a move cancels an approval, even once the loss is moved back" {
     record("loss", "10")
     expect approve("sam", 1, "10").status() == 200
     for tank in ["hypo", "alum"] {
-      moved = plant.move("ann", 1, tank)
+      moved = move("ann", 1, tank)
       expect moved.json_at("is_approved") == "false" and moved.int_at("approvals.size") == 1
       expect moved.text_at("note") == "Split hose"
-      expect plant.figures(["lost"], tank: each(0, 1)) == "0.000"
+      expect figures(["lost"], tank: each(0, 1)) == "0.000"
     }
 
-    expect plant.move("ann", 1, "hypo").status() == 200
+    expect move("ann", 1, "hypo").status() == 200
     expect approve("sam", 1, "10", tank: "hypo").int_at("approvals.size") == 2
-    expect plant.figures(["lost"], tank: 0) == "0.000"
-    expect plant.figures(["lost"], tank: 1) == "10.000"
+    expect figures(["lost"], tank: 0) == "0.000"
+    expect figures(["lost"], tank: 1) == "10.000"
   })
 }
 
@@ -119,9 +120,9 @@ test "nobody approves a loss that they have ever moved" {
   with_first_shift(() => {
     plant.add_tank("hypo")
     record("loss", "10")
-    expect plant.move("sam", 1, "hypo").status() == 200
+    expect move("sam", 1, "hypo").status() == 200
     expect refusal(approve("sam", 1, "10")) == "403 own_loss"
-    expect plant.move("ann", 1, "alum").status() == 200
+    expect move("ann", 1, "alum").status() == 200
     expect refusal(approve("sam", 1, "10")) == "403 own_loss"
     expect approve("sue", 1, "10", tank: "alum").status() == 200
   })
@@ -163,7 +164,7 @@ test "when two moves race an approval, the loss is moved once, and counts only f
     named: Str? = each(none, "alum", "hypo")
     replies = simulate(only: [], () => tasks.map_index(3, i => {
       if i == 2 { return approve("sam", 1, "10", tank: named) }
-      plant.move(["ann", "sue"][i], 1, "hypo")
+      move(["ann", "sue"][i], 1, "hypo")
     }))
 
     expect replies[..2].map(it => it.status()).sorted() == [200, 409]
@@ -175,8 +176,8 @@ test "when two moves race an approval, the loss is moved once, and counts only f
     }
 
     is_approved_after = replies[2].status() == 200 and named == "hypo"
-    expect plant.figures(["lost"], tank: 0) == "0.000"
-    expect plant.figures(["lost"], tank: 1) == if is_approved_after { "10.000" } else { "0.000" }
+    expect figures(["lost"], tank: 0) == "0.000"
+    expect figures(["lost"], tank: 1) == if is_approved_after { "10.000" } else { "0.000" }
   })
 }
 
@@ -191,7 +192,7 @@ type Amendments = List<Amendment> where it.size <= 4
 fn amend(amendments: Amendments) {
   for amendment in amendments {
     match amendment {
-      :move(tank) => _ = plant.move("ann", 1, tank.name)
+      :move(tank) => _ = move("ann", 1, tank.name)
       :correct(litres) => expect correct("ann", 1, "{litres}").status() == 200
     }
   }
@@ -214,7 +215,64 @@ test "an approval writes off what its supervisor read, or nothing" (
     if names_tank and later.is_empty() { expect status == 200 }
     for i, id in TankId.all {
       is_approved = status == 200 and id.name == tank
-      expect plant.figures(["lost"], tank: i) == if is_approved { litres } else { "0.000" }
+      expect figures(["lost"], tank: i) == if is_approved { litres } else { "0.000" }
+    }
+  })
+}
+
+// ## Two shifts in which losses are moved while a supervisor approves them
+// These are the owner's own cases.
+
+fn approve_too_late() {
+  record("loss", "300", "alum-1")
+  record("dip", "1000", "alum-1")
+  record("dip", "500", "alum-2")
+  expect move("ann", 1, "alum-2").status() == 200
+
+  expect refusal(approve("sam", 1, "300")) == "409 loss_changed"
+  for (litres, tank) in [("300", "alum-1"), ("300", "ferric"), ("299", "alum-2")] {
+    expect refusal(approve("sam", 1, litres, tank: tank)) == "409 loss_changed"
+  }
+
+  expect approve("sam", 1, "300", tank: "Alum 2").status() == 400
+  expect person("cy").get("/shifts/1/entries").json_at("entries.0.approvals") == "[]"
+  expect figures(["lost", "unexplained", "verdict"], tank: 1) == "0.000 -300.000 out_of_tolerance"
+}
+
+fn approve_and_hand_over() {
+  expect approve("sam", 1, "300", tank: "alum-2").status() == 200
+  expect figures(["lost", "unexplained"], tank: 1) == "300.000 0.000"
+  expect refusal(approve("sue", 1, "300", tank: "alum-1")) == "409 already_approved"
+  hand_over("ann", to: "bo")
+}
+
+fn resend_an_approval() {
+  record("loss", "20", "alum-1", by: "bo")
+  with_key = person("sam").with_header("idempotency-key", "key")
+  first = with_key.post("/shifts/2/entries/1/approve", `{"litres":20}`)
+  expect first.status() == 200
+
+  expect move("bo", 1, "alum-2", shift: 2).status() == 200
+  retry = with_key.post("/shifts/2/entries/1/approve", `{"litres":20}`)
+  expect retry.status() == 200 and retry.body == first.body
+  expect refusal(approve("sam", 1, "20", shift: 2)) == "409 loss_changed"
+  for tank in 0..2 { expect figures(["lost"], tank) == "0.000" }
+
+  expect move("bo", 1, "alum-1", shift: 2).status() == 200
+  expect refusal(approve("sam", 1, "20", shift: 2)) == "409 loss_changed"
+  expect approve("sam", 1, "20", shift: 2, tank: "alum-1").status() == 200
+}
+
+test "a loss that has been moved is approved only by naming its present tank" {
+  plant.with_two_tanks(() => {
+    approve_too_late()
+    approve_and_hand_over()
+    resend_an_approval()
+    for _ in 0..2 {
+      saved = person("cy").get("/shifts/2/entries")
+      expect saved.json_at("entries.0.is_approved") == "true"
+      expect saved.int_at("entries.0.approvals.size") == 2
+      start([])
     }
   })
 }

@@ -1,12 +1,23 @@
-// A slip in a query is refused, and never taken for a request for everything.
+// Reading a query. A wrong name is refused, and never taken for a request for everything.
 import server/scenarios { anonymous }
-import ./moved_loss { after_two_moved_losses }
-import ./plant { account, hand_over, person }
+import ./plant { account, hand_over, person, record }
 
 with scenarios
 
+// Runs a scene in which shift 1 has three entries and has been accepted, and shift 2 has one.
+fn with_accepted_shift(scene: fn()) {
+  plant.with_two_tanks(() => {
+    record("dose", "300", "alum-2")
+    record("dip", "1000", "alum-1")
+    record("dip", "500", "alum-2")
+    hand_over("ann", to: "bo")
+    record("dose", "20", "alum-1")
+    scene()
+  })
+}
+
 test "an account refuses any name but since and until, and says which" {
-  after_two_moved_losses(() => {
+  with_accepted_shift(() => {
     for (query, name) in [
       ("?from=2099-01-01T00:00:00Z", "from"),
       ("?to=2020-01-01T00:00:00Z", "to"),
@@ -27,7 +38,7 @@ test "an account refuses any name but since and until, and says which" {
 }
 
 test "a list that comes in pages refuses any name but limit and from" {
-  after_two_moved_losses(() => {
+  with_accepted_shift(() => {
     sam = person("sam")
     expect sam.get("/shifts?since=2020-01-01T00:00:00Z").status() == 400
     expect sam.get("/shifts/1/entries?tank=alum-2").status() == 400
@@ -63,7 +74,7 @@ test "a refusal's field lists every unknown name" {
 test "a page has 50 rows unless it's given a limit, and starts only from a reply's next" {
   plant.with_first_shift(() => {
     cy = person("cy")
-    for _ in 0..51 { plant.record("dose", "0") }
+    for _ in 0..51 { record("dose", "0") }
     first = cy.get("/shifts/1/entries")
     expect first.int_at("entries.size") == 50
     for i in 0..50 { expect first.int_at("entries.{i}.number") == i + 1 }
@@ -128,7 +139,7 @@ test "every part of a query is either used or refused" (parts: Parts) {
   plant.with_first_shift(() => {
     for tolerance in 3..5 {
       expect person("sam").patch("/tanks/alum", "\{\"tolerance\":{tolerance}}").status() == 200
-      plant.record("dip", "100")
+      record("dip", "100")
     }
 
     hand_over("ann", to: "bo")

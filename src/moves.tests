@@ -1,11 +1,47 @@
-// Two shifts on one server, with entries against the wrong tank. These are the owner's own cases.
-import server/scenarios { start, wait }
-import ./plant { account, correct, enter, figures, move, person, record, refusal, void }
+// Moving an entry to another tank. losses.tests has what that does to an approval.
+import server/scenarios { anonymous, start, wait }
+import ./plant {
+  account, correct, enter, figures, move, person, record, refusal, void, with_first_shift,
+}
 
 with scenarios
 
 // Returns a line of these figures for each of the first two tanks.
 fn both(fields: [Str]) -> List<Text> { [figures(fields, tank: 0), figures(fields, tank: 1)] }
+
+test "a move needs a sign-in, a shift, a tank's name and a reason" {
+  with_first_shift(() => {
+    plant.add_tank("hypo")
+    record("dose", "1")
+    path = "/shifts/1/entries/1/move"
+    expect anonymous().post(path, plant.move_json("hypo")).status() == 401
+    expect refusal(move("ann", 1, "hypo", shift: 2)) == "404 not_found"
+    for name in ["", "Hypo", "x".repeat(41)] { expect move("ann", 1, name).status() == 400 }
+    for body in [`{"tank":"hypo"}`, `{"reason":"Why"}`, plant.move_json("hypo", "x".repeat(501))] {
+      expect person("ann").post(path, body).status() == 400
+    }
+
+    expect person("cy").get("/shifts/1/entries").json_at("entries.0.moves") == "[]"
+  })
+}
+
+test "a dip can be moved to a tank that was set up after it was taken" {
+  plant.with_server(() => {
+    plant.add_tank("alum", tolerance: "5")
+    plant.start_first_shift()
+    record("dose", "150")
+    record("delivery", "500")
+    record("dip", "440")
+    record("dip", "40")
+    plant.add_tank("hypo", stock: "40", tolerance: "5")
+    expect move("ann", 4, "hypo").status() == 200
+    expect both(["closing_dip", "unexplained", "verdict"])
+      == ["440.000 -10.000 out_of_tolerance", "40.000 0.000 balanced"]
+  })
+}
+
+// ## Two shifts with entries against the wrong tank
+// These are the owner's own cases.
 
 fn move_a_dose() {
   dose = enter("ann", "dose", "120", "alum-1")
@@ -108,20 +144,5 @@ test "doses, dips and deliveries are moved to the right tank, and keep their pla
     swap_two_dips()
     move_a_delivery_twice()
     run_out_of_moves()
-  })
-}
-
-test "a dip can be moved to a tank that was set up after it was taken" {
-  plant.with_server(() => {
-    plant.add_tank("alum", tolerance: "5")
-    plant.start_first_shift()
-    record("dose", "150")
-    record("delivery", "500")
-    record("dip", "440")
-    record("dip", "40")
-    plant.add_tank("hypo", stock: "40", tolerance: "5")
-    expect move("ann", 4, "hypo").status() == 200
-    expect both(["closing_dip", "unexplained", "verdict"])
-      == ["440.000 -10.000 out_of_tolerance", "40.000 0.000 balanced"]
   })
 }
