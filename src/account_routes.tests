@@ -1,6 +1,9 @@
+// The account of a period. query.tests has the names that its query takes.
 import time
-import server/scenarios { anonymous, move_clock }
-import ./plant { account, hand_over, person, record, with_first_shift }
+import server/scenarios { anonymous, move_clock, start, wait }
+import ./plant { account, approve, correct, hand_over, person, record, void, with_first_shift }
+
+with scenarios
 
 expect as_litres(0).text() == "0.000"
 expect as_litres(-5).text() == "-0.005"
@@ -16,7 +19,7 @@ fn work_shift(shift: Int) {
 
 fn accepted_at(shift: Int) -> Text { person("cy").get("/shifts/{shift}").text_at("accepted.at") }
 
-test "an account needs a sign-in and good times" with scenarios {
+test "an account needs a sign-in and good times" {
   with_first_shift(() => {
     expect anonymous().get("/account").status() == 401
     for field in ["since", "until"] {
@@ -27,7 +30,7 @@ test "an account needs a sign-in and good times" with scenarios {
   })
 }
 
-test "an account never covers the current shift, even when it's on offer" with scenarios {
+test "an account never covers the current shift, even when it's on offer" {
   plant.with_server(() => {
     empty = `{"first_shift":null,"last_shift":null,"shifts_outside_period":0,"tanks":[]}`
     expect person("cy").get("/account").body == empty
@@ -39,7 +42,7 @@ test "an account never covers the current shift, even when it's on offer" with s
   })
 }
 
-test "an account lists its tanks by name, whenever they were set up" with scenarios {
+test "an account lists its tanks by name, whenever they were set up" {
   with_first_shift(() => {
     work_shift(1)
     plant.add_tank("acid", stock: "7")
@@ -55,7 +58,7 @@ test "an account lists its tanks by name, whenever they were set up" with scenar
   })
 }
 
-test "an account covers a shift that was handed over before there was any tank" with scenarios {
+test "an account covers a shift that was handed over before there was any tank" {
   plant.with_server(() => {
     plant.start_first_shift()
     hand_over("ann", to: "bo")
@@ -70,16 +73,95 @@ test "an account covers a shift that was handed over before there was any tank" 
   })
 }
 
-test "an account still adds up after the clock was set back" with scenarios {
-  with_first_shift(() => {
-    work_shift(1)
-    first = accepted_at(1)
-    move_clock(-2h)
-    work_shift(2)
-    move_clock(4h)
-    work_shift(3)
-    expect account("?since={first}") == ["1 to 3", "alum 3 100.000 0.000 3.000 0.000 0.000 97.000"]
-    expect account("?until={first}") == ["2 to 2", "alum 1 99.000 0.000 1.000 0.000 0.000 98.000"]
+test "an account counts a moved dose for its present tank" {
+  plant.with_two_tanks(() => {
+    record("dose", "120", "alum-1")
+    record("dip", "998", "alum-1")
+    record("dip", "681", "alum-2")
+    expect plant.move("ann", 1, "alum-2").status() == 200
+    record("dose", "5", "alum-1")
+    expect void("ann", 4).status() == 200
+    hand_over("ann", to: "bo")
+    expect account() == [
+      "1 to 1",
+      "alum-1 1 1000.000 0.000 0.000 0.000 -2.000 998.000",
+      "alum-2 1 800.000 0.000 120.000 0.000 1.000 681.000",
+    ]
+  })
+}
+
+// ## Three shifts with losses
+// These are the owner's own figures.
+
+fn after_three_shifts(scene: fn()) {
+  plant.with_server(() => {
+    plant.add_tank("alum", stock: "1000", tolerance: "5")
+    plant.start_first_shift()
+
+    // This loss is approved three times, and counts once.
+    record("delivery", "500")
+    record("dose", "200")
+    record("loss", "300")
+    expect approve("sam", 3, "300").status() == 200
+    for litres in ["310", "300"] {
+      expect correct("ann", 3, litres).status() == 200
+      expect approve("sue", 3, litres).status() == 200
+    }
+
+    record("dip", "998")
+    hand_over("ann", to: "bo")
+
+    // This one is never approved.
+    wait(1s)
+    record("dose", "100")
+    record("loss", "3")
+    record("dip", "894")
+    hand_over("bo", to: "ann", shift: 2)
+
+    // Both of the new tank's are approved, but the first is then voided.
+    wait(1s)
+    plant.add_tank("hypo", stock: "400")
+    for i, litres in ["40", "20"] {
+      record("loss", litres, "hypo")
+      expect approve("sam", i + 1, litres, shift: 3).status() == 200
+    }
+
+    expect void("ann", 1, shift: 3).status() == 200
+    record("dose", "30", "hypo")
+    record("dip", "351", "hypo")
+    record("dose", "50")
+    record("dip", "840")
+    hand_over("ann", to: "bo", shift: 3)
+
+    record("dose", "70")
+    scene()
+  })
+}
+
+test "the account adds up the accepted shifts, and is the same after a restart" {
+  after_three_shifts(() => {
+    for _ in 0..2 {
+      expect account() == [
+        "1 to 3",
+        "alum 3 1000.000 500.000 350.000 300.000 -10.000 840.000",
+        "hypo 1 400.000 0.000 30.000 20.000 1.000 351.000",
+      ]
+
+      start([])
+    }
+  })
+}
+
+test "the account covers the shifts that were accepted at or after since, and before until" {
+  after_three_shifts(() => {
+    cy = person("cy")
+    second = cy.get("/shifts/2").text_at("accepted.at")
+    third = cy.get("/shifts/3").text_at("accepted.at")
+    expect account("?since={second}&until={third}")
+      == ["2 to 2", "alum 1 998.000 0.000 100.000 0.000 -4.000 894.000"]
+    expect account("?since={second}&until={second}") == ["null to null"]
+    expect cy.get("/account?since={third}&until={second}").status() == 400
+    expect cy.get("/account?since=yesterday").status() == 400
   })
 }
 
@@ -102,7 +184,20 @@ fn outside(query: Str) -> Int {
   person("cy").get("/account{query}").int_at("shifts_outside_period")
 }
 
-test "an account says how many of its shifts are from outside its period" with scenarios {
+test "an account still adds up after the clock was set back" {
+  with_first_shift(() => {
+    work_shift(1)
+    first = accepted_at(1)
+    move_clock(-2h)
+    work_shift(2)
+    move_clock(4h)
+    work_shift(3)
+    expect account("?since={first}") == ["1 to 3", "alum 3 100.000 0.000 3.000 0.000 0.000 97.000"]
+    expect account("?until={first}") == ["2 to 2", "alum 1 99.000 0.000 1.000 0.000 0.000 98.000"]
+  })
+}
+
+test "an account says how many of its shifts are from outside its period" {
   with_first_shift(() => {
     for shift in 1..=13 {
       month = shift + 1  // counted from January 2027, which is 0
@@ -118,8 +213,7 @@ test "an account says how many of its shifts are from outside its period" with s
   })
 }
 
-test "a shift that's accepted on a wrong clock can fall between two months' accounts"
-    with scenarios {
+test "a shift that's accepted on a wrong clock can fall between two months' accounts" {
   with_first_shift(() => {
     for i, date in ["2027-03-31", "2027-03-31", "2028-03-31", "2027-04-01"] {
       work_shift_on(date, i + 1)
@@ -141,7 +235,7 @@ type Days = List<Day> where it.size <= 6
 
 test "whatever the clock does, an account counts each shift that's from outside its period" (
   days: Days,
-) with scenarios {
+) {
   with_first_shift(() => {
     var times = List<Text>()
     for i, day in days {

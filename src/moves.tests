@@ -1,8 +1,6 @@
 // Moving an entry to another tank. losses.tests has what that does to an approval.
 import server/scenarios { anonymous, start, wait }
-import ./plant {
-  account, correct, enter, figures, move, person, record, refusal, void, with_first_shift,
-}
+import ./plant { correct, enter, figures, move, person, record, refusal, void, with_first_shift }
 
 with scenarios
 
@@ -84,11 +82,6 @@ fn try_moves_during_and_after_the_handover() {
   expect refusal(move("ann", 1, "alum-1")) == "409 handover_pending"
   expect plant.accept("bo").status() == 200
   expect refusal(move("ann", 1, "alum-1")) == "409 shift_accepted"
-  expect account() == [
-    "1 to 1",
-    "alum-1 1 1000.000 0.000 0.000 0.000 -2.000 998.000",
-    "alum-2 1 800.000 0.000 120.000 0.000 1.000 681.000",
-  ]
 }
 
 fn swap_two_dips() {
