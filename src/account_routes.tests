@@ -1,7 +1,13 @@
 // The account of a period. query.tests has the names that its query takes.
 import time
 import server/scenarios { anonymous, move_clock, start, wait }
+import ./account as sums
 import ./plant { account, approve, correct, hand_over, person, record, void, with_first_shift }
+import ./records { Litres, Stamp }
+import ./samples { new_offer, new_tank }
+import ./shifts { Acceptance }
+import ./state { empty_state, State }
+import ./stock { Balance }
 
 with scenarios
 
@@ -255,4 +261,42 @@ test "whatever the clock does, an account counts each shift that's from outside 
       expect outside("?since={since}&until={since}") == 0
     }
   })
+}
+
+// ## A long journal
+
+// Returns a journal of shifts that were accepted 8 hours apart, each with these figures.
+fn with_accepted_shifts(shifts: Int, balances: List<Balance>) -> State {
+  var state = empty_state()
+  state.start_next_shift("ann", Moment.epoch())
+  for number in 1..=shifts {
+    accepted = Stamp { by: "ann", at: Moment.epoch() + 8h * number }
+    acceptance = Acceptance { offer: new_offer(), accepted, balances }
+    expect state.shifts.update(number, shift => shift.stage = :accepted(acceptance))
+    state.start_next_shift("ann", accepted.at)
+  }
+
+  state
+}
+
+// Returns the figures of a shift that ends with the 100 litres that it began with.
+fn level_shift(name: Str, delivered: Litres) -> Balance {
+  Balance { name, tank: new_tank(), delivered, dosed: delivered - 1, lost: 0.999, closing_dip: 100 }
+}
+
+test "ten years of 20 tanks add up exactly, even to more than 64 bits" {
+  set_time_limit(120s)
+  balances = List.filled_by(20, i => level_shift("tank-{i}", delivered: 4_999_000_000_000))
+  state = with_accepted_shifts(10_959, balances)
+  all = sums.Run { first: 1, last: 10_959, outside_period: 0 }
+  expect sums.shifts_covered(state, Period {}) == all
+
+  tanks = sums.add_up(state, all)
+  expect tanks.size == 20
+  for totals in tanks {
+    expect totals.shifts == 10_959 and totals.opening_stock == 100 and totals.closing_stock == 100
+    expect totals.delivered == 54_784_041_000_000_000_000
+    expect totals.dosed == 54_784_040_999_989_041_000
+    expect totals.lost == 10_948_041 and totals.unexplained == -10_959
+  }
 }

@@ -1,31 +1,20 @@
 // These tests break each rule in `State.rules` on purpose. The routes never do, so nothing else
 // would notice if a rule were weakened or removed.
-import ./account { Period, Run }
-import ./entries { NewCorrection, NewEntry, NewMove, NewVoiding }
-import ./handover
-import ./people { operator_role, supervisor_role }
-import ./records { Approval, Correction, Kind, Litres, Move, Note, Voiding, Volume }
+import ./records { Approval, Correction, Kind, Move, Note, Voiding, Volume }
+import ./samples { new_entry, new_offer, new_tank, stamp }
 import ./shifts { Acceptance, Offer, Stage }
 
 // Returns the name of the rule that this edit breaks when `who` makes it, or none if it's allowed.
 fn broken_rule(before: State, who: Str, make_edit: fn(edit State)) -> Text? {
-  role = if who == "sam" { supervisor_role } else { operator_role }
-  var after = copy before, tx = saved_state.fake_tx(who, Moment.epoch(), role)
+  var after = copy before, tx = samples.tx_of(who)
   make_edit(edit after)
   saved_state.run_rules(before, after, edit tx)
   tx.broken_rule.map(rule => "{rule.text()}")
 }
 
-fn stamp(by: Str) -> Stamp { Stamp { by, at: Moment.epoch() } }
-
 // Returns stamps that `who` mustn't leave: one with another's name, and one with another time.
 fn false_stamps(who: Str) -> List<Stamp> {
   [stamp("cy"), Stamp { by: who, at: Moment.epoch() + 1ms }]
-}
-
-fn new_tank() -> Tank {
-  configured = stamp("sam")
-  Tank { chemical: "Alum", opening_stock: 100, tolerance: 2, configured, tolerance_set: configured }
 }
 
 fn State.overwrite_tank(edit self, make_edit: fn(edit Tank)) {
@@ -37,6 +26,9 @@ fn State.edit_tank(edit self, make_edit: fn(edit Tank)) {
   @tank_history.insert(("alum", @tank_history.count_under("alum") + 1), was)
   @overwrite_tank(make_edit)
 }
+
+// Only this module can build a State, so other files' tests begin with this one.
+pub fn empty_state() -> State { State {} }
 
 fn with_tank() -> State {
   var state = State {}
@@ -52,15 +44,7 @@ test "only a supervisor sets up a tank" (is_supervisor: Bool) {
 }
 
 fn State.record(edit self, kind: Kind, litres: Volume, shift: Int = 1, by: Str = "ann") {
-  entry = Entry {
-    kind,
-    original_tank: "alum",
-    original_litres: litres,
-    note: "",
-    recorded: stamp(by),
-  }
-
-  @entries.insert((shift, @entries.count_under(shift) + 1), entry)
+  @entries.insert((shift, @entries.count_under(shift) + 1), new_entry(kind, litres, by: by))
 }
 
 fn State.edit_dose(edit self, make_edit: fn(edit Entry)) {
@@ -99,10 +83,6 @@ fn State.edit_shift(edit self, make_edit: fn(edit Shift)) { expect @shifts.updat
 // Does what an offer does, without any of its checks.
 fn State.force_offer(edit self, offer: Offer) {
   @edit_shift(shift => shift = Shift { ..shift, offers_made: offer.number, stage: :offered(offer) })
-}
-
-fn new_offer(by: Str = "ann", to: Str = "bo", number: Int = 1) -> Offer {
-  Offer { number, to, note: "", offered: stamp(by) }
 }
 
 // Returns a State in which the tank has been dipped, and shift 1 is on offer.
@@ -451,7 +431,7 @@ fn with_loss(by: Str = "ann") -> State {
 }
 
 fn new_loss(by: Str = "ann", note: Note = "Split hose") -> Entry {
-  Entry { kind: :loss, original_tank: "alum", original_litres: 10, note, recorded: stamp(by) }
+  Entry { ..new_entry(:loss, 10, by: by), note }
 }
 
 test "a loss says what happened" {
@@ -614,218 +594,4 @@ test "whoever moved a loss doesn't approve it" {
   before.force_move(stamp("sam"), "alum")
   expect broken_rule(before, "sam", s => s.force_approval(stamp("sam")))
     == "an approval is of a loss's present volume, by someone who didn't write it"
-}
-
-// ## A full shift
-// Working out a shift's figures takes memory for each of its entries. So one that could grow
-// without end would at last be too large to hand over, and no later shift could start.
-
-type Caller = ann | cy | sam
-type TankId = alum | hypo
-type Amount = Volume where it <= 1_000
-type NearLimit = Int where 9_999 <= it <= 10_003
-
-type Request =
-  | enter(TankId, Kind, Amount)
-  | correct(NearLimit, Amount)
-  | void(NearLimit)
-  | move(NearLimit, TankId)
-
-type Requests = [(Caller, Request); 16]
-
-fn Caller.tx(self) -> Tx {
-  role = if self is :sam { supervisor_role } else { operator_role }
-  saved_state.fake_tx(@name, Moment.epoch(), role)
-}
-
-fn State.move(edit self, by: Caller, number: Int, tank: TankId) {
-  entries.move(edit self, by.tx(), 1, number, NewMove { tank: tank.name, reason: "Wrong tank" })
-}
-
-// Sends a request to shift 1, which may refuse it.
-fn State.send(edit self, by: Caller, request: Request) {
-  tx = by.tx()
-  match request {
-    :enter(tank, kind, litres) => {
-      new = NewEntry { kind, tank: tank.name, litres, note: "As found" }
-      _ = entries.record(edit self, tx, 1, new) catch _ {}
-    }
-    :correct(number, litres) => {
-      new = NewCorrection { litres, reason: "Misread" }
-      entries.correct(edit self, tx, 1, number, new) catch _ {}
-    }
-    :void(number) => {
-      entries.void(edit self, tx, 1, number, NewVoiding { reason: "Twice" }) catch _ {}
-    }
-    :move(number, tank) => @move(by, number, tank) catch _ {}
-  }
-}
-
-// Returns a State whose first shift has room for one more entry.
-fn with_nearly_full_shift() -> State {
-  var state = State {}
-  for tank in TankId.all {
-    state.tanks.insert(tank.name, Tank { ..new_tank(), tolerance: 1_000_000_000 })
-  }
-
-  state.start_next_shift("ann", Moment.epoch())
-  for _ in 0..9_999 { state.record(:dose, 0) }
-  state
-}
-
-test "a full shift's extra dip moves only to a tank that has none" {
-  var state = with_nearly_full_shift()
-  state.send(:ann, :enter(:alum, :dose, 0))
-  state.send(:ann, :enter(:alum, :dip, 100))
-  state.move(:ann, 10_001, :hypo)
-  state.send(:ann, :enter(:alum, :dip, 100))
-  expect state.move(:sam, 10_001, :alum) fails error.Error { status: 409, .. }
-  expect state.move(:sam, 10_002, :hypo) fails error.Error { status: 409, .. }
-
-  // An earlier entry can still be moved, and it stays before both dips.
-  state.move(:ann, 10_000, :hypo)
-  expect state.current_balances().all(balance => balance.closing_dip == 100)
-}
-
-test "a shift always stays within its limit, and can be handed over" (requests: Requests) {
-  set_time_limit(120s)
-  var state = with_nearly_full_shift()
-
-  // After each request, Ann enters any closing dips that the shift lacks.
-  for (by, request) in requests {
-    state.send(by, request)
-    for tank in TankId.all { state.send(:ann, :enter(tank, :dip, 100)) }
-    expect state.entries.count_under(1) <= 10_000 + TankId.all.size
-  }
-
-  offer = handover.offer(edit state, Caller.ann.tx(), 1, "cy", "")
-  handover.accept(edit state, Caller.cy.tx(), 1, offer.number)
-  expect state.current_shift == 2
-}
-
-// ## The advice in a refusal
-
-type Amendment = correct | move | void
-
-// Returns the message with which this is refused, or none if it's made.
-fn State.refusal(edit self, by: Caller, number: Int, amendment: Amendment) -> Text? {
-  tx = by.tx()
-  {
-    match amendment {
-      :correct =>
-        entries.correct(edit self, tx, 1, number, NewCorrection { litres: 1, reason: "Misread" })
-      :move => @move(by, number, :hypo)
-      :void => entries.void(edit self, tx, 1, number, NewVoiding { reason: "Twice" })
-    }
-  } catch e {
-    return e.public_message()
-  }
-
-  none
-}
-
-// Does what a refusal advises, and fails if that's refused too.
-fn State.follow(edit self, message: Str, by: Caller, number: Int) {
-  words = message.lower_ascii()
-  if words.contains("withdraw") { handover.withdraw(edit self, by.tx(), 1, 1) }
-  if words.contains("correct") { expect @refusal(by, number, :correct) is none }
-  if words.contains("move") { expect @refusal(by, number, :move) is none }
-  if words.contains("void") { expect @refusal(by, number, :void) is none }
-  if words.contains("new") or words.contains("again") {
-    kind = @entries.get((1, number))?.kind else panic("an entry is never removed")
-    _ = entries.record(edit self, by.tx(), 1, NewEntry { kind, tank: "alum", litres: 1 })
-  }
-}
-
-// Makes an entry Cy's, with this many corrections and moves, and leaves it against alum.
-fn State.use_up(edit self, number: Int, corrections: Size, moves: Size) {
-  recorded = stamp("cy")
-  expect @entries.update((1, number), entry => {
-    entry.recorded = recorded
-    entry.corrections =
-      List.filled(corrections, Correction { litres: 0, reason: "Misread", recorded })
-    entry.moves = List.filled(moves, Move { tank: "alum", reason: "Wrong tank", recorded })
-  })
-}
-
-test "in a full shift, whoever is refused can do what the refusal advises" {
-  set_time_limit(120s)
-  var state = with_nearly_full_shift()
-  (extra_dips, number) = each((0, 1), (1, 1), (1, 10_001), (2, 10_001))
-  state.send(:ann, :enter(:alum, :dose, 0))
-  for tank in TankId.all[..extra_dips] { state.send(:ann, :enter(tank, :dip, 100)) }
-  if each(false, true) { state.force_offer(new_offer()) }
-
-  for (corrections, moves) in [(9, 9), (9, 10), (10, 9), (10, 10)] {
-    state.use_up(number, corrections, moves)
-    for by in Caller.all {
-      for amendment in Amendment.all {
-        var after = copy state
-        if after.refusal(by, number, amendment) is some(message) {
-          after.follow(message, by, number)
-        }
-      }
-    }
-  }
-}
-
-test "a full shift still gives the advice that can be followed" {
-  var state = with_nearly_full_shift()
-  state.send(:ann, :enter(:alum, :dose, 0))
-  for tank in TankId.all { state.send(:ann, :enter(tank, :dip, 100)) }
-  state.use_up(10_001, corrections: 9, moves: 9)
-  expect state.refusal(:cy, 10_001, :void)
-    == "This shift is full, so this dip can only be corrected."
-  expect state.refusal(:cy, 10_001, :move)
-    == "This shift is full, and that tank has its closing dip. Correct the volume instead."
-
-  state.force_offer(new_offer())
-  expect state.refusal(:ann, 10_001, :correct) == "Withdraw the handover first."
-}
-
-test "a shift with room for one more entry advises voiding a worn-out one and making another" {
-  var state = with_nearly_full_shift()
-  state.use_up(1, corrections: 10, moves: 10)
-  advice = "Void this entry, and make a new one."
-  expect state.refusal(:cy, 1, :correct) == advice and state.refusal(:cy, 1, :move) == advice
-  state.follow(advice, :cy, 1)
-  expect state.entries.count_under(1) == 10_000
-}
-
-// ## A long journal
-
-// Returns a journal of shifts that were accepted 8 hours apart, each with these figures.
-fn with_accepted_shifts(shifts: Int, balances: List<Balance>) -> State {
-  var state = State {}
-  state.start_next_shift("ann", Moment.epoch())
-  for number in 1..=shifts {
-    accepted = Stamp { by: "ann", at: Moment.epoch() + 8h * number }
-    acceptance = Acceptance { offer: new_offer(), accepted, balances }
-    expect state.shifts.update(number, shift => shift.stage = :accepted(acceptance))
-    state.start_next_shift("ann", accepted.at)
-  }
-
-  state
-}
-
-// Returns the figures of a shift that ends with the 100 litres that it began with.
-fn level_shift(name: Str, delivered: Litres) -> Balance {
-  Balance { name, tank: new_tank(), delivered, dosed: delivered - 1, lost: 0.999, closing_dip: 100 }
-}
-
-test "ten years of 20 tanks add up exactly, even to more than 64 bits" {
-  set_time_limit(120s)
-  balances = List.filled_by(20, i => level_shift("tank-{i}", delivered: 4_999_000_000_000))
-  state = with_accepted_shifts(10_959, balances)
-  all = Run { first: 1, last: 10_959, outside_period: 0 }
-  expect account.shifts_covered(state, Period {}) == all
-
-  tanks = account.add_up(state, all)
-  expect tanks.size == 20
-  for totals in tanks {
-    expect totals.shifts == 10_959 and totals.opening_stock == 100 and totals.closing_stock == 100
-    expect totals.delivered == 54_784_041_000_000_000_000
-    expect totals.dosed == 54_784_040_999_989_041_000
-    expect totals.lost == 10_948_041 and totals.unexplained == -10_959
-  }
 }
