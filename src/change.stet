@@ -1,6 +1,6 @@
-// What each rule in `State.rules` means. They're written apart from the code that makes changes,
-// and don't call its checks, so that one slip can't be in both. They read only the rows that
-// changed, so they stay cheap as the journal grows.
+// What each rule in `State.rules` means, in the same order. They're written apart from the code
+// that makes changes, and don't call its checks, so that one slip can't be in both. They read only
+// the rows that changed, so they stay cheap as the journal grows.
 import ./people { supervisor_role }
 import ./records { Approval, Entry, Stamp, Tank }
 import ./shifts { Shift }
@@ -24,24 +24,6 @@ pub fn Change.only_supervisor_sets_up_tanks(self) -> Bool {
     old_tank is some(was)
       and new_tank is some(tank)
       and Tank { ..was, opening_stock: tank.opening_stock, is_carried_over: true } == tank
-  })
-}
-
-// A handover isn't a supervisor's change, and the rule above has it leave `configured` alone.
-pub fn Change.tanks_are_signed(self) -> Bool {
-  @is_handover()
-    or @after.tanks.all_changes(@before.tanks, (_, _, new_tank) => new_tank?.configured == @stamp)
-}
-
-// A wide tolerance can let a loss through, so no other change may put another name on it.
-pub fn Change.tolerances_are_signed(self) -> Bool {
-  @after.tanks.all_changes(@before.tanks, (_, old_tank, new_tank) => {
-    tank = new_tank else return true
-    if old_tank is some(was) and was.tolerance == tank.tolerance {
-      tank.tolerance_set == was.tolerance_set
-    } else {
-      tank.tolerance_set == @stamp
-    }
   })
 }
 
@@ -69,6 +51,24 @@ pub fn Change.offered_stock_stays(self) -> Bool {
   if @before.shifts.get(@before.current_shift)?.stage is not some(:offered(_)) { return true }
   @after.tanks.all_changes(@before.tanks, (_, old_tank, new_tank) => {
     old_tank is none or new_tank?.opening_stock == old_tank?.opening_stock
+  })
+}
+
+// A handover isn't a supervisor's change, and the rule above has it leave `configured` alone.
+pub fn Change.tanks_are_signed(self) -> Bool {
+  @is_handover()
+    or @after.tanks.all_changes(@before.tanks, (_, _, new_tank) => new_tank?.configured == @stamp)
+}
+
+// A wide tolerance can let a loss through, so no other change may put another name on it.
+pub fn Change.tolerances_are_signed(self) -> Bool {
+  @after.tanks.all_changes(@before.tanks, (_, old_tank, new_tank) => {
+    tank = new_tank else return true
+    if old_tank is some(was) and was.tolerance == tank.tolerance {
+      tank.tolerance_set == was.tolerance_set
+    } else {
+      tank.tolerance_set == @stamp
+    }
   })
 }
 
@@ -227,21 +227,6 @@ pub fn Change.accepted_shifts_are_final(self) -> Bool {
   @after.shifts.all_old_rows(@before.shifts, shift => shift.stage is not :accepted(_))
 }
 
-// The only shift that's ever added is the next current one. `dips_carry_over` has the one before it
-// accepted in the same change.
-pub fn Change.shifts_follow_on(self) -> Bool {
-  number = @after.current_shift
-  adds_no_other = @after.shifts.all_changes(@before.shifts, (changed, old_shift, _) => {
-    old_shift is not none or (changed == number and number != @before.current_shift)
-  })
-
-  if number == @before.current_shift { return adds_no_other }
-  adds_no_other
-    and number == @before.current_shift + 1
-    and @after.shifts.get(number) == Shift { operator: @stamp.by, started_at: @stamp.at }
-    and @after.entries.count_under(number) == 0
-}
-
 // `only_incoming_accepts` relies on this.
 pub fn Change.shifts_are_signed(self) -> Bool {
   @after.shifts.all_changes(@before.shifts, (_, old_shift, new_shift) => {
@@ -328,4 +313,19 @@ pub fn Change.dips_carry_over(self) -> Bool {
       and tank.is_carried_over
       and balance.closing_dip == tank.opening_stock
   })
+}
+
+// The only shift that's ever added is the next current one. `dips_carry_over` has the one before it
+// accepted in the same change.
+pub fn Change.shifts_follow_on(self) -> Bool {
+  number = @after.current_shift
+  adds_no_other = @after.shifts.all_changes(@before.shifts, (changed, old_shift, _) => {
+    old_shift is not none or (changed == number and number != @before.current_shift)
+  })
+
+  if number == @before.current_shift { return adds_no_other }
+  adds_no_other
+    and number == @before.current_shift + 1
+    and @after.shifts.get(number) == Shift { operator: @stamp.by, started_at: @stamp.at }
+    and @after.entries.count_under(number) == 0
 }

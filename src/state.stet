@@ -60,144 +60,126 @@ pub fn State.current_balances(self) -> List<Balance> {
 
 pub State is saved_state.Stored {
   // This runs after every change, whichever route made it. If a rule is broken, nothing is saved.
+  // Each rule has one name, which is that of its function in change.stet. The log gives the first
+  // that's broken.
   fn rules(before: State, after: State, edit tx: Tx) {
     // A new table won't compile until it's listed here.
     State { tanks: _, shifts: _, entries: _, current_shift: _, tank_history: _ } = after
     change = Change { before, after, stamp: Stamp { by: tx.user_id, at: tx.now }, role: tx.role }
 
-    kept_by_supervisor =
-      tx.keeps_rule("only a supervisor sets up a tank", change.only_supervisor_sets_up_tanks())
-    proved require kept_by_supervisor
+    // ## Tanks
 
-    kept_nothing_hidden =
-      tx.keeps_rule("an entry is only ever added to", change.entries_are_only_added_to())
-    proved require kept_nothing_hidden
+    kept_only_supervisor_sets_up_tanks =
+      tx.keeps_rule("only_supervisor_sets_up_tanks", change.only_supervisor_sets_up_tanks())
+    proved require kept_only_supervisor_sets_up_tanks
 
-    kept_moved_volume =
-      tx.keeps_rule("a move keeps an existing entry's volume", change.moves_keep_the_volume())
-    proved require kept_moved_volume
+    kept_carried_stock_stays = tx.keeps_rule("carried_stock_stays", change.carried_stock_stays())
+    proved require kept_carried_stock_stays
 
-    kept_only_while_open =
-      tx.keeps_rule("only an open shift's entries change", change.entries_change_only_while_open())
-    proved require kept_only_while_open
+    kept_tanks_keep_their_meaning =
+      tx.keeps_rule("tanks_keep_their_meaning", change.tanks_keep_their_meaning())
+    proved require kept_tanks_keep_their_meaning
 
-    kept_is_final =
-      tx.keeps_rule("an accepted shift never changes", change.accepted_shifts_are_final())
-    proved require kept_is_final
+    kept_offered_stock_stays = tx.keeps_rule("offered_stock_stays", change.offered_stock_stays())
+    proved require kept_offered_stock_stays
 
-    kept_names_are_true =
-      tx.keeps_rule("a shift names who began it and who offered it", change.shifts_are_signed())
-    proved require kept_names_are_true
+    kept_tanks_are_signed = tx.keeps_rule("tanks_are_signed", change.tanks_are_signed())
+    proved require kept_tanks_are_signed
 
-    kept_by_incoming =
-      tx.keeps_rule("nobody accepts their own handover", change.only_incoming_accepts())
-    proved require kept_by_incoming
+    kept_tolerances_are_signed =
+      tx.keeps_rule("tolerances_are_signed", change.tolerances_are_signed())
+    proved require kept_tolerances_are_signed
 
-    kept_figures_match = tx.keeps_rule(
-      "a shift is accepted only if every tank balances",
-      change.accepted_figures_match(),
-    )
-    proved require kept_figures_match
+    kept_replaced_tanks_are_kept =
+      tx.keeps_rule("replaced_tanks_are_kept", change.replaced_tanks_are_kept())
+    proved require kept_replaced_tanks_are_kept
 
-    kept_dips_carry_over =
-      tx.keeps_rule("closing dips are the next opening stock", change.dips_carry_over())
+    kept_tank_history_is_true = tx.keeps_rule("tank_history_is_true", change.tank_history_is_true())
+    proved require kept_tank_history_is_true
+
+    // ## Entries
+
+    kept_entries_are_only_added_to =
+      tx.keeps_rule("entries_are_only_added_to", change.entries_are_only_added_to())
+    proved require kept_entries_are_only_added_to
+
+    kept_moves_keep_the_volume =
+      tx.keeps_rule("moves_keep_the_volume", change.moves_keep_the_volume())
+    proved require kept_moves_keep_the_volume
+
+    kept_entries_are_signed = tx.keeps_rule("entries_are_signed", change.entries_are_signed())
+    proved require kept_entries_are_signed
+
+    kept_only_those_responsible_amend =
+      tx.keeps_rule("only_those_responsible_amend", change.only_those_responsible_amend())
+    proved require kept_only_those_responsible_amend
+
+    kept_entries_change_only_while_open =
+      tx.keeps_rule("entries_change_only_while_open", change.entries_change_only_while_open())
+    proved require kept_entries_change_only_while_open
+
+    new_entries_go_last = change.new_entries_go_last()
+    tx.guard_rule("new_entries_go_last", new_entries_go_last)  // This is proved at the end.
+
+    kept_entries_name_tanks = tx.keeps_rule("entries_name_tanks", change.entries_name_tanks())
+    proved require kept_entries_name_tanks
+
+    // ## Losses
+
+    kept_losses_have_notes = tx.keeps_rule("losses_have_notes", change.losses_have_notes())
+    proved require kept_losses_have_notes
+
+    kept_only_supervisor_approves =
+      tx.keeps_rule("only_supervisor_approves", change.only_supervisor_approves())
+    proved require kept_only_supervisor_approves
+
+    kept_approvals_are_independent =
+      tx.keeps_rule("approvals_are_independent", change.approvals_are_independent())
+    proved require kept_approvals_are_independent
+
+    // ## Shifts and their handovers
+
+    kept_accepted_shifts_are_final =
+      tx.keeps_rule("accepted_shifts_are_final", change.accepted_shifts_are_final())
+    proved require kept_accepted_shifts_are_final
+
+    kept_shifts_are_signed = tx.keeps_rule("shifts_are_signed", change.shifts_are_signed())
+    proved require kept_shifts_are_signed
+
+    kept_only_outgoing_offers = tx.keeps_rule("only_outgoing_offers", change.only_outgoing_offers())
+    proved require kept_only_outgoing_offers
+
+    kept_only_its_parties_withdraw =
+      tx.keeps_rule("only_its_parties_withdraw", change.only_its_parties_withdraw())
+    proved require kept_only_its_parties_withdraw
+
+    kept_offers_are_numbered = tx.keeps_rule("offers_are_numbered", change.offers_are_numbered())
+    proved require kept_offers_are_numbered
+
+    kept_only_incoming_accepts =
+      tx.keeps_rule("only_incoming_accepts", change.only_incoming_accepts())
+    proved require kept_only_incoming_accepts
+
+    kept_acceptances_are_true = tx.keeps_rule("acceptances_are_true", change.acceptances_are_true())
+    proved require kept_acceptances_are_true
+
+    kept_accepted_figures_match =
+      tx.keeps_rule("accepted_figures_match", change.accepted_figures_match())
+    proved require kept_accepted_figures_match
+
+    kept_dips_carry_over = tx.keeps_rule("dips_carry_over", change.dips_carry_over())
     proved require kept_dips_carry_over
 
-    kept_stock_stays =
-      tx.keeps_rule("stock that was carried over stays as it is", change.carried_stock_stays())
-    proved require kept_stock_stays
-
-    kept_tanks_signed = tx.keeps_rule("a tank names who last changed it", change.tanks_are_signed())
-    proved require kept_tanks_signed
-
-    kept_entries_signed = tx.keeps_rule(
-      "an entry names who wrote, corrected, moved or voided it",
-      change.entries_are_signed(),
-    )
-    proved require kept_entries_signed
-
-    kept_acceptance_true = tx.keeps_rule(
-      "an acceptance keeps its offer, and names who accepted",
-      change.acceptances_are_true(),
-    )
-    proved require kept_acceptance_true
-
-    kept_who_amends =
-      tx.keeps_rule("only those responsible amend an entry", change.only_those_responsible_amend())
-    proved require kept_who_amends
-
-    kept_who_offers = tx.keeps_rule(
-      "only its operator or a supervisor offers a shift, to someone else",
-      change.only_outgoing_offers(),
-    )
-    proved require kept_who_offers
-
-    kept_who_withdraws = tx.keeps_rule(
-      "only its two operators or a supervisor withdraw an offer",
-      change.only_its_parties_withdraw(),
-    )
-    proved require kept_who_withdraws
-
-    kept_offer_numbers = tx.keeps_rule(
-      "an offer is never edited, and gets the next number",
-      change.offers_are_numbered(),
-    )
-    proved require kept_offer_numbers
-
-    kept_tank_exists =
-      tx.keeps_rule("an entry is for a tank that exists", change.entries_name_tanks())
-    proved require kept_tank_exists
-
-    kept_tank_meaning = tx.keeps_rule(
-      "a tank keeps its chemical, and only a handover carries its stock over",
-      change.tanks_keep_their_meaning(),
-    )
-    proved require kept_tank_meaning
-
-    kept_offered_stock = tx.keeps_rule(
-      "opening stock stays as it is while a shift is on offer",
-      change.offered_stock_stays(),
-    )
-    proved require kept_offered_stock
-
-    kept_replaced_tanks =
-      tx.keeps_rule("a change to a tank keeps what it replaced", change.replaced_tanks_are_kept())
-    proved require kept_replaced_tanks
-
-    kept_true_history =
-      tx.keeps_rule("a tank's history is true, and never changes", change.tank_history_is_true())
-    proved require kept_true_history
-
-    kept_tolerance_signed =
-      tx.keeps_rule("a tolerance names who set it", change.tolerances_are_signed())
-    proved require kept_tolerance_signed
-
-    kept_loss_notes = tx.keeps_rule("a loss says what happened", change.losses_have_notes())
-    proved require kept_loss_notes
-
-    kept_who_approves = tx.keeps_rule(
-      "only a supervisor approves a loss, and any other change cancels that",
-      change.only_supervisor_approves(),
-    )
-    proved require kept_who_approves
-
-    kept_second_person = tx.keeps_rule(
-      "an approval is of a loss's present volume, by someone who didn't write it",
-      change.approvals_are_independent(),
-    )
-    proved require kept_second_person
-
-    // The proofs of these two need facts about rows that the change doesn't read.
-    entries_go_last = change.new_entries_go_last()
-    tx.guard_rule("a new entry goes after the others of its shift", entries_go_last)
-
     shifts_follow_on = change.shifts_follow_on()
-    tx.guard_rule("the next shift begins empty, under whoever took over", shifts_follow_on)
+    tx.guard_rule("shifts_follow_on", shifts_follow_on)  // This is proved at the end.
 
+    // ## The whole journal
+
+    // Two rules are proved here, since they need facts about rows that the change doesn't read.
     // Only the tests that break a rule on purpose skip proofs (see package.stet).
     if not tx.skips_proof {
       proved require if before.is_valid() { after.is_valid() }
-      proved require if before.is_valid() { entries_go_last }
+      proved require if before.is_valid() { new_entries_go_last }
       proved require if before.is_valid() { shifts_follow_on }
     }
   }

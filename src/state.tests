@@ -38,7 +38,7 @@ fn with_tank() -> State {
 
 test "only a supervisor sets up a tank" (is_supervisor: Bool) {
   who = if is_supervisor { "sam" } else { "ann" }
-  rule: Text? = if is_supervisor { none } else { "only a supervisor sets up a tank" }
+  rule: Text? = if is_supervisor { none } else { "only_supervisor_sets_up_tanks" }
   expect broken_rule(with_tank(), who, state => state.tanks.insert("hypo", new_tank())) == rule
   expect broken_rule(with_tank(), who, state => state.edit_tank(tank => tank.tolerance = 9)) == rule
 }
@@ -60,7 +60,7 @@ fn with_dose() -> State {
 }
 
 test "an entry is only ever added to" {
-  rule = "an entry is only ever added to"
+  rule = "entries_are_only_added_to"
   correction = Correction { litres: 9, reason: "Misread", recorded: stamp("ann") }
   voiding = Voiding { reason: "Twice", recorded: stamp("ann") }
   var before = with_dose()
@@ -94,7 +94,7 @@ fn with_offer(dip: Volume = 91, by: Str = "ann", to: Str = "bo") -> State {
 }
 
 test "only an open shift's entries change" {
-  rule = "only an open shift's entries change"
+  rule = "entries_change_only_while_open"
   expect broken_rule(with_dose(), "ann", state => state.record(:dose, 1)) is none
   expect broken_rule(with_dose(), "ann", state => state.record(:dose, 1, shift: 2)) == rule
   expect broken_rule(with_offer(), "ann", state => state.record(:dose, 1)) == rule
@@ -115,15 +115,15 @@ fn State.force_acceptance(edit self, by: Str) {
 test "an accepted shift and its entries never change" {
   var before = with_offer()
   before.force_acceptance("bo")
-  rule = "an accepted shift never changes"
+  rule = "accepted_shifts_are_final"
   expect broken_rule(before, "sam", state => state.edit_shift(shift => shift.stage = :open)) == rule
   expect broken_rule(before, "sam", state => state.shifts.remove(1)) == rule
-  expect broken_rule(before, "sam", state => state.record(:dose, 1))
-    == "only an open shift's entries change"
+  expect broken_rule(before, "sam", state => state.record(:dose, 1, by: "sam"))
+    == "entries_change_only_while_open"
 }
 
 test "a shift names who began it and who offered it" {
-  rule = "a shift names who began it and who offered it"
+  rule = "shifts_are_signed"
   offer = new_offer(by: "ann")
   expect broken_rule(with_dose(), "ann", s => s.force_offer(offer)) is none
   expect broken_rule(with_dose(), "bo", s => s.force_offer(offer)) == rule
@@ -142,7 +142,7 @@ fn broken_by_accepting(before: State, who: Str) -> Text? {
 }
 
 test "nobody accepts their own handover" {
-  rule = "nobody accepts their own handover"
+  rule = "only_incoming_accepts"
   expect broken_by_accepting(with_offer(), "bo") is none
   expect broken_by_accepting(with_offer(), "cy") == rule
   expect broken_by_accepting(with_offer(by: "sam", to: "ann"), "ann") == rule
@@ -150,7 +150,7 @@ test "nobody accepts their own handover" {
 }
 
 test "a shift is accepted only if every tank balances" {
-  rule = "a shift is accepted only if every tank balances"
+  rule = "accepted_figures_match"
   expect broken_by_accepting(with_offer(dip: 92.001), "bo") == rule
 
   var undipped = with_offer()
@@ -168,10 +168,10 @@ test "a shift is accepted only if every tank balances" {
 }
 
 test "closing dips are the next opening stock" {
-  rule = "closing dips are the next opening stock"
+  rule = "dips_carry_over"
   broken = broken_rule(with_offer(dip: 91), "bo", state => {
     state.force_acceptance("bo")
-    state.edit_tank(tank => tank.opening_stock = 90)
+    state.overwrite_tank(tank => tank.opening_stock = 90)
   })
 
   expect broken == rule
@@ -179,7 +179,7 @@ test "closing dips are the next opening stock" {
 }
 
 test "stock that was carried over stays as it is" {
-  rule = "stock that was carried over stays as it is"
+  rule = "carried_stock_stays"
   var carried = with_offer()
   carried.force_acceptance("bo")
   expect broken_rule(with_dose(), "sam", s => s.edit_tank(tank => tank.opening_stock = 5)) is none
@@ -194,11 +194,11 @@ test "a handover can't change a tolerance" {
     state.edit_tank(tank => tank.tolerance = 50)
   })
 
-  expect broken == "only a supervisor sets up a tank"
+  expect broken == "only_supervisor_sets_up_tanks"
 }
 
 test "a tank names who last changed it" {
-  rule = "a tank names who last changed it"
+  rule = "tanks_are_signed"
   for configured in false_stamps("sam") {
     tank = Tank { ..new_tank(), configured }
     expect broken_rule(with_tank(), "sam", s => s.tanks.insert("hypo", tank)) == rule
@@ -220,7 +220,7 @@ fn State.void_dose(edit self, recorded: Stamp) {
 }
 
 test "an entry names who wrote, corrected, moved or voided it" {
-  rule = "an entry names who wrote, corrected, moved or voided it"
+  rule = "entries_are_signed"
   expect broken_rule(with_dose(), "bo", s => s.record(:dose, 1)) == rule
 
   var corrected = with_dose()
@@ -256,7 +256,7 @@ fn broken_by_recording(make_edit: fn(edit Acceptance)) -> Text? {
 }
 
 test "an acceptance keeps its offer, and names who accepted" {
-  rule = "an acceptance keeps its offer, and names who accepted"
+  rule = "acceptances_are_true"
   expect broken_by_recording(_ => {}) is none
   expect broken_by_recording(it => it.offer.number = 2) == rule
   expect broken_by_recording(it => it.offer.to = "cy") == rule
@@ -269,7 +269,7 @@ test "an acceptance keeps its offer, and names who accepted" {
 
 test "only those responsible amend an entry" {
   who = each("ann", "bo", "cy", "sam")
-  rule: Text? = if who == "cy" { "only those responsible amend an entry" } else { none }
+  rule: Text? = if who == "cy" { "only_those_responsible_amend" } else { none }
   var before = with_tank()
   before.start_next_shift("ann", Moment.epoch())
   before.record(:dose, 10, by: "bo")
@@ -282,7 +282,7 @@ fn broken_by_offering(by: Str, to: Str) -> Text? {
 }
 
 test "only its operator or a supervisor offers a shift, to someone else" {
-  rule = "only its operator or a supervisor offers a shift, to someone else"
+  rule = "only_outgoing_offers"
   expect broken_by_offering("ann", to: "sam") is none
   expect broken_by_offering("sam", to: "bo") is none
   expect broken_by_offering("cy", to: "bo") == rule
@@ -293,13 +293,13 @@ test "only its operator or a supervisor offers a shift, to someone else" {
 fn State.force_withdrawal(edit self) { @edit_shift(shift => shift.stage = :open) }
 
 test "only its two operators or a supervisor withdraw an offer" {
-  rule = "only its two operators or a supervisor withdraw an offer"
+  rule = "only_its_parties_withdraw"
   expect broken_rule(with_offer(), each("ann", "bo", "sam"), s => s.force_withdrawal()) is none
   expect broken_rule(with_offer(), "cy", s => s.force_withdrawal()) == rule
 }
 
 test "an offer is never edited, and gets the next number" {
-  rule = "an offer is never edited, and gets the next number"
+  rule = "offers_are_numbered"
   expect broken_rule(with_offer(), "ann", s => s.force_offer(new_offer(to: "cy"))) == rule
   expect broken_rule(with_offer(), "ann", s => s.force_offer(new_offer(number: 2))) == rule
 
@@ -323,7 +323,7 @@ fn broken_by_taking_over(before: State, make_edit: fn(edit State)) -> Text? {
 }
 
 test "the next shift begins empty, under whoever took over" {
-  rule = "the next shift begins empty, under whoever took over"
+  rule = "shifts_follow_on"
   spare = Shift { operator: "bo", started_at: Moment.epoch() }
   expect broken_rule(with_tank(), "bo", s => s.start_next_shift("bo", Moment.epoch())) is none
   expect broken_by_taking_over(with_offer(), _ => {}) is none
@@ -349,7 +349,7 @@ test "the next shift begins empty, under whoever took over" {
 }
 
 test "a new entry goes after the others of its shift" {
-  rule = "a new entry goes after the others of its shift"
+  rule = "new_entries_go_last"
   dose = try with_dose().entries.get((1, 1))
   expect broken_rule(with_dose(), "ann", s => s.entries.insert((1, 2), dose)) is none
   expect broken_rule(with_dose(), "ann", s => s.entries.insert((1, 0), dose)) == rule
@@ -365,11 +365,11 @@ test "an entry is for a tank that exists" {
   expect broken_rule(with_dose(), "ann", s => s.entries.insert((1, 2), Entry {
     ..dose,
     original_tank: "lime",
-  })) == "an entry is for a tank that exists"
+  })) == "entries_name_tanks"
 }
 
 test "a tank keeps its chemical, and only a handover carries its stock over" {
-  rule = "a tank keeps its chemical, and only a handover carries its stock over"
+  rule = "tanks_keep_their_meaning"
   carried = Tank { ..new_tank(), is_carried_over: true }
   expect broken_rule(with_dose(), "sam", s => s.edit_tank(tank => tank.chemical = "Lime")) == rule
   expect broken_rule(with_dose(), "sam", s => s.tanks.put("alum", carried)) == rule
@@ -377,14 +377,14 @@ test "a tank keeps its chemical, and only a handover carries its stock over" {
 }
 
 test "opening stock stays as it is while a shift is on offer" {
-  rule = "opening stock stays as it is while a shift is on offer"
+  rule = "offered_stock_stays"
   expect broken_rule(with_offer(), "sam", s => s.edit_tank(tank => tank.opening_stock = 5)) == rule
   expect broken_rule(with_offer(), "sam", s => s.edit_tank(tank => tank.tolerance = 5)) is none
   expect broken_rule(with_offer(), "sam", s => s.tanks.insert("hypo", new_tank())) is none
 }
 
 test "a change to a tank keeps what it replaced" {
-  rule = "a change to a tank keeps what it replaced"
+  rule = "replaced_tanks_are_kept"
   var before = with_tank()
   for _ in 0..2 {
     expect broken_rule(before, "sam", s => s.edit_tank(it => it.opening_stock = 5)) is none
@@ -395,7 +395,7 @@ test "a change to a tank keeps what it replaced" {
 }
 
 test "a tank's history is true, and never changes" {
-  rule = "a tank's history is true, and never changes"
+  rule = "tank_history_is_true"
   var before = with_tank()
   before.edit_tank(tank => tank.opening_stock = 60)
   latest = try before.tanks.get("alum")
@@ -405,7 +405,7 @@ test "a tank's history is true, and never changes" {
 }
 
 test "a tolerance names who set it" {
-  rule = "a tolerance names who set it"
+  rule = "tolerances_are_signed"
   unsigned = Tank { ..new_tank(), tolerance_set: none }
   for tank in false_stamps("sam").map(it => Tank { ..unsigned, tolerance_set: it }) + [unsigned] {
     expect broken_rule(with_tank(), "sam", s => s.tanks.insert("hypo", tank)) == rule
@@ -438,7 +438,7 @@ test "a loss says what happened" {
   blank = new_loss(note: each("", " "))
   expect broken_rule(with_loss(), "ann", s => s.entries.insert((1, 2), new_loss())) is none
   expect broken_rule(with_loss(), "ann", s => s.entries.insert((1, 2), blank))
-    == "a loss says what happened"
+    == "losses_have_notes"
 }
 
 // These do to entry 1 what an approval and a cancellation do, without any of their checks.
@@ -458,7 +458,7 @@ fn with_approved_loss() -> State {
 }
 
 test "no approval is ever hidden" {
-  rule = "an entry is only ever added to"
+  rule = "entries_are_only_added_to"
   var before = with_approved_loss()
   before.cancel_approval()
   expect broken_rule(before, "sam", s => s.force_approval(stamp("sam"))) is none
@@ -469,7 +469,7 @@ test "no approval is ever hidden" {
 }
 
 test "only a supervisor approves a loss, and any other change cancels that" {
-  rule = "only a supervisor approves a loss, and any other change cancels that"
+  rule = "only_supervisor_approves"
   expect broken_rule(with_loss(), "sam", s => s.force_approval(stamp("sam"))) is none
   expect broken_rule(with_loss(by: "bo"), "ann", s => s.force_approval(stamp("ann"))) == rule
   for forged in false_stamps("sam") {
@@ -493,7 +493,7 @@ test "only a supervisor approves a loss, and any other change cancels that" {
 }
 
 test "an approval is of a loss's present volume, by someone who didn't write it" {
-  rule = "an approval is of a loss's present volume, by someone who didn't write it"
+  rule = "approvals_are_independent"
   sam = stamp("sam")
   expect broken_rule(with_dose(), "sam", s => s.force_approval(sam)) == rule
   expect broken_rule(with_loss(by: "sam"), "sam", s => s.force_approval(sam)) == rule
@@ -528,7 +528,7 @@ fn with_second_tank(take state: State) -> State {
 }
 
 test "no move is ever hidden, and none changes an entry's kind or place" {
-  rule = "an entry is only ever added to"
+  rule = "entries_are_only_added_to"
   var before = with_second_tank(with_dose())
   before.force_move(stamp("ann"))
   expect broken_rule(before, "ann", s => s.force_move(stamp("ann"), "alum")) is none
@@ -552,7 +552,7 @@ test "no move is ever hidden, and none changes an entry's kind or place" {
 }
 
 test "a move keeps an existing entry's volume" {
-  rule = "a move keeps an existing entry's volume"
+  rule = "moves_keep_the_volume"
   var before = with_second_tank(with_dose())
   broken = broken_rule(before, "ann", state => {
     state.force_move(stamp("ann"))
@@ -569,21 +569,18 @@ test "a move keeps an existing entry's volume" {
 test "a move is signed, by someone responsible, to a tank that exists, in an open shift" {
   before = with_second_tank(with_dose())
   for forged in false_stamps("ann") {
-    expect broken_rule(before, "ann", s => s.force_move(forged))
-      == "an entry names who wrote, corrected, moved or voided it"
+    expect broken_rule(before, "ann", s => s.force_move(forged)) == "entries_are_signed"
   }
 
-  expect broken_rule(before, "cy", s => s.force_move(stamp("cy")))
-    == "only those responsible amend an entry"
-  expect broken_rule(before, "ann", s => s.force_move(stamp("ann"), "lime"))
-    == "an entry is for a tank that exists"
+  expect broken_rule(before, "cy", s => s.force_move(stamp("cy"))) == "only_those_responsible_amend"
+  expect broken_rule(before, "ann", s => s.force_move(stamp("ann"), "lime")) == "entries_name_tanks"
   expect broken_rule(with_second_tank(with_offer()), "ann", s => s.force_move(stamp("ann")))
-    == "only an open shift's entries change"
+    == "entries_change_only_while_open"
 }
 
 test "an approval doesn't go with a loss to another tank" {
   expect broken_rule(with_second_tank(with_approved_loss()), "ann", s => s.force_move(stamp("ann")))
-    == "only a supervisor approves a loss, and any other change cancels that"
+    == "only_supervisor_approves"
 }
 
 test "whoever moved a loss doesn't approve it" {
@@ -593,5 +590,5 @@ test "whoever moved a loss doesn't approve it" {
 
   before.force_move(stamp("sam"), "alum")
   expect broken_rule(before, "sam", s => s.force_approval(stamp("sam")))
-    == "an approval is of a loss's present volume, by someone who didn't write it"
+    == "approvals_are_independent"
 }
