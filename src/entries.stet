@@ -68,7 +68,7 @@ pub fn record(edit state: State, tx: Tx, shift: Int, new: NewEntry) -> Int {
     original_tank: new.tank,
     original_litres: new.litres,
     note: new.note,
-    recorded: Stamp { by: tx.user_id, at: tx.now },
+    recorded: Stamp.of_caller(tx),
   })
 
   proof if (old state).is_valid() { highest_number_is_last(state, shift, number) }
@@ -123,7 +123,7 @@ pub fn correct(edit state: State, tx: Tx, shift: Int, number: Int, new: NewCorre
     fail error.conflict(used_up_message(state, shift), code: "too_many_corrections")
   }
 
-  recorded = Stamp { by: tx.user_id, at: tx.now }
+  recorded = Stamp.of_caller(tx)
   entry.corrections.push(Correction { litres: new.litres, reason: new.reason, recorded })
   entry.is_approved = false
   state.entries.put((shift, number), entry)
@@ -155,7 +155,7 @@ pub fn move(edit state: State, tx: Tx, shift: Int, number: Int, new: NewMove) {
 
   full_shift.check_move(state, shift, number, new.tank, can_correct: has_corrections_left(entry))
 
-  recorded = Stamp { by: tx.user_id, at: tx.now }
+  recorded = Stamp.of_caller(tx)
   entry.moves.push(Move { tank: new.tank, reason: new.reason, recorded })
   entry.is_approved = false  // What a supervisor approved was a loss from the other tank.
   state.entries.put((shift, number), entry)
@@ -175,7 +175,7 @@ pub fn void(edit state: State, tx: Tx, shift: Int, number: Int, new: NewVoiding)
   var entry = entry_to_amend(state, tx, shift, number)
   full_shift.check_voiding(number, can_correct: has_corrections_left(entry))
 
-  entry.voided = Voiding { reason: new.reason, recorded: Stamp { by: tx.user_id, at: tx.now } }
+  entry.voided = Voiding { reason: new.reason, recorded: Stamp.of_caller(tx) }
   entry.is_approved = false
   state.entries.put((shift, number), entry)
 }
@@ -231,7 +231,7 @@ pub fn approve(edit state: State, tx: Tx, shift: Int, number: Int, new: NewAppro
     fail error.conflict("That isn't the loss's present tank.", code: "loss_changed")
   }
 
-  recorded = Stamp { by: tx.user_id, at: tx.now }
+  recorded = Stamp.of_caller(tx)
   entry.approvals.push(Approval { litres: new.litres, recorded })
   entry.is_approved = true
   state.entries.put((shift, number), entry)

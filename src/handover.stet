@@ -34,12 +34,7 @@ pub fn offer(edit state: State, tx: Tx, number: Int, to: Str, note: Note) -> Off
   if to == shift.operator or to == tx.user_id { fail own_handover() }
 
   shift.offers_made += 1
-  made = Offer {
-    number: shift.offers_made,
-    to,
-    note,
-    offered: Stamp { by: tx.user_id, at: tx.now },
-  }
+  made = Offer { number: shift.offers_made, to, note, offered: Stamp.of_caller(tx) }
 
   shift.stage = :offered(made)
   state.shifts.put(number, shift)
@@ -135,11 +130,7 @@ pub fn accept(edit state: State, tx: Tx, number: Int, offer_number: Int) {
     })
   }
 
-  acceptance = Acceptance {
-    offer: pending,
-    accepted: Stamp { by: tx.user_id, at: tx.now },
-    balances,
-  }
+  acceptance = Acceptance { offer: pending, accepted: Stamp.of_caller(tx), balances }
 
   state.shifts.put(number, Shift { ..shift, stage: :accepted(acceptance) })
   state.start_next_shift(tx.user_id, tx.now)

@@ -1,5 +1,6 @@
 // What the journal records. These types are both stored and shown to clients.
 import json { Json }
+import server/saved_state { Tx }
 import server/store
 
 // Volumes are exact to the millilitre, so no rounding can decide whether a tank balances.
@@ -16,6 +17,8 @@ pub type Chemical = Text
 
 // Who did something, and when.
 pub data Stamp is Json { by: Text, at: Moment }
+
+pub fn Stamp.of_caller(tx: Tx) -> Stamp { Stamp { by: tx.user_id, at: tx.now } }
 
 pub data Tank is Json {
   chemical: Chemical,

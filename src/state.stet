@@ -65,6 +65,8 @@ pub State is saved_state.Stored {
   fn rules(before: State, after: State, edit tx: Tx) {
     // A new table won't compile until it's listed here.
     State { tanks: _, shifts: _, entries: _, current_shift: _, tank_history: _ } = after
+
+    // The rules check what `Stamp.of_caller` gave the change, so they mustn't call it themselves.
     change = Change { before, after, stamp: Stamp { by: tx.user_id, at: tx.now }, role: tx.role }
 
     // ## Tanks

@@ -64,7 +64,7 @@ fn add(caller: Staff<Text>, request: Request, new: NewTank) -> Response {
       fail error.conflict("A plant has at most {max_tanks} tanks.", code: "too_many_tanks")
     }
 
-    stamp = Stamp { by: tx.user_id, at: tx.now }
+    stamp = Stamp.of_caller(tx)
     tank = Tank {
       chemical: new.chemical,
       opening_stock: new.opening_stock,
@@ -88,7 +88,7 @@ fn change(caller: Staff<Text>, request: Request, name: Str, wanted: TankChange) 
 
   database.write(request, caller, (state, tx) => {
     was = error.found(state.tanks.get(name))
-    stamp = Stamp { by: tx.user_id, at: tx.now }
+    stamp = Stamp.of_caller(tx)
     var tank = Tank { ..was, configured: stamp }
     if wanted.tolerance is some(tolerance) and tolerance != was.tolerance {
       tank.tolerance = tolerance
