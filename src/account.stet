@@ -1,4 +1,5 @@
 // Adds up each tank's figures over the shifts that were accepted in a period.
+import server/http
 import ./records { Chemical, Volume }
 import ./shifts { Shift }
 import ./state { State }
@@ -6,6 +7,9 @@ import ./stock { Balance }
 
 // It includes `since` and leaves out `until`, so one month can end where the next begins.
 pub data Period { since: Moment? = none, until: Moment? = none }
+
+// An empty time is refused, or a script's unset variable would get ten years for a month.
+pub Period is http.Query { null_is_none = false }
 
 // One shift's figures fit in `Litres`, but the sum of many may not.
 pub type Millilitres = i128

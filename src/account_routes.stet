@@ -52,18 +52,14 @@ data AccountView {
 
 AccountView is Json { writes_null = true }
 
-// An empty time is refused, or a script's unset variable would get ten years for a month.
-data WantedPeriod { since: Moment?, until: Moment? }
-WantedPeriod is http.Query { null_is_none = false }
-
-fn show(_: SignedIn<Text>, request: Request, sent: Later<WantedPeriod>) -> AccountView {
-  wanted = query.read(request, sent)
-  if wanted.since is some(since) and wanted.until is some(until) and since > until {
+fn show(_: SignedIn<Text>, request: Request, sent: Later<Period>) -> AccountView {
+  period = query.read(request, sent)
+  if period.since is some(since) and period.until is some(until) and since > until {
     fail error.bad_request("since can't be after until.")
   }
 
   database.read(request, state => {
-    run = account.shifts_covered(state, Period { since: wanted.since, until: wanted.until })
+    run = account.shifts_covered(state, period)
     tanks = if run is some(covered) { account.add_up(state, covered) } else { [] }
     AccountView {
       first_shift: run?.first,

@@ -7,8 +7,7 @@ import json { Json }
 import server/http { Created, Later, Reply, Request, Response, SignedIn, Staff }
 import server/verbs { Verbs }
 import ./entries { NewApproval, NewCorrection, NewEntry, NewMove, NewVoiding }
-import ./paging { WantedPage }
-import ./query
+import ./query { WantedPage }
 import ./records { Approval, Entry, Volume }
 import ./state { database, State }
 

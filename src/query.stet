@@ -5,6 +5,12 @@ import format
 import url
 import server/http { Later, Request }
 
+pub type PageSize = Int where 1 <= it <= 200
+
+// The query of a long list. `from` is the `next` of the page before. The store takes anything
+// else for the first page.
+pub data WantedPage is http.Query { from: Text = "", limit: PageSize = 50 }
+
 // Fails with 400 if the query has any names that aren't fields of T, and says which.
 pub fn read<T: http.Query + http.Input>(request: Request, sent: Later<T>) -> T {
   known = format.names_of<T, http.InQuery>() catch _ { panic("a query is a plain record") }

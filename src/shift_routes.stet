@@ -4,8 +4,7 @@ import format
 import json { Json }
 import server/http { Created, Later, Reply, Request, Response, SignedIn }
 import server/verbs { Verbs }
-import ./paging { WantedPage }
-import ./query
+import ./query { WantedPage }
 import ./records { Litres, Stamp, Tank, Volume }
 import ./shifts { Offer, Shift }
 import ./state { database, State }

@@ -4,8 +4,7 @@ import format
 import json { Json }
 import server/http { Created, Later, Request, Response, SignedIn, Staff, Reply }
 import server/verbs { Verbs }
-import ./paging { WantedPage }
-import ./query
+import ./query { WantedPage }
 import ./records { Tank }
 import ./state { database }
 import ./tanks { NewTank, TankChange }

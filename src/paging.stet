@@ -1,6 +1,0 @@
-import server/http
-
-pub type PageSize = Int where 1 <= it <= 200
-
-// The query of a long list. `from` is the `next` of the page before.
-pub data WantedPage is http.Query { from: Text = "", limit: PageSize = 50 }
