@@ -51,7 +51,7 @@ pub fn State.open_shift(self, number: Int, on_offer_message: error.Sentence? = n
 pub fn State.current_balances(self) -> List<Balance> {
   claim result.size == @tanks.entries().size
   claim every i, (name, tank) in @tanks.entries() {
-    stock.is_true_account(result[i], name, tank, @entries.all().under(@current_shift).values())
+    stock.is_true_balance(result[i], name, tank, @entries.all().under(@current_shift).values())
   }
 
   entries = @entries.all().under(@current_shift).values()

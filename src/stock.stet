@@ -17,7 +17,7 @@ pub Verdict is Json
 
 // `entries` are all of a shift's, for every tank, in the order that they were recorded.
 pub fn balance(name: Str, tank: Tank, entries: [Entry]) -> Balance {
-  claim is_true_account(result, name, tank, entries)
+  claim is_true_balance(result, name, tank, entries)
 
   var delivered: Litres = 0, dosed: Litres = 0, lost: Litres = 0, closing_dip: Volume? = none
   for entry in entries {
@@ -81,7 +81,7 @@ pub spec fn closing_dip_of(entries: [Entry], name: Str) -> Volume? {
   if last.kind is :dip { last.litres() } else { none }
 }
 
-pub spec fn is_true_account(balance: Balance, name: Str, tank: Tank, entries: [Entry]) -> Bool {
+pub spec fn is_true_balance(balance: Balance, name: Str, tank: Tank, entries: [Entry]) -> Bool {
   balance.name == name
     and balance.tank == tank
     and balance.delivered.units == total(entries, name, :delivery)
