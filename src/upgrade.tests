@@ -7,7 +7,7 @@ with scenarios
 
 // The last release without losses wrote this. It has one accepted shift: an opening stock of 1000,
 // a tolerance of 5, a dose of 120.5 and a dip of 877.
-const before_losses = embed "../test/old_journal/"
+const before_losses = embed "../test/journal_before_losses/"
 
 // The last release without moves wrote this. Shift 1 has a corrected dose and an approved loss.
 // Shift 2 is open, with a dose of 50 and an approved loss of 8 for alum-1, and a dip for each tank.
