@@ -4,25 +4,21 @@
 # Run it in an empty folder, with the program's path in PROGRAM and a free port in PORT.
 import sys
 import time
-from concurrent.futures import ThreadPoolExecutor
 from pathlib import Path
 
 sys.path.append(str(Path(__file__).parent.parent / "test"))
-from served import call, local, start
-
-TANKS = [f"{i:040}" for i in range(200)]
-LONGEST_TEXT = "x" * 500
+from plant import ALL_TANKS, LONGEST_TEXT, add_tank, all_entries, amend, approve, record
+from served import call, in_parallel, start
 
 
 def add_loss(i):
     """Its ten moves leave each tank with 50 losses of a litre."""
-    loss = {"kind": "loss", "tank": TANKS[i % 200], "litres": 1, "note": LONGEST_TEXT}
-    path = f"/shifts/1/entries/{call('ann', 'POST', '/shifts/1/entries', loss, 201)['number']}"
-    call("sam", "POST", f"{path}/approve", {"litres": 1})
+    number = record("loss", ALL_TANKS[i % 200], 1, note=LONGEST_TEXT)["number"]
+    approve(number, litres=1)
     for step in range(1, 11):
-        for action, body in [("correct", {"litres": 1}), ("move", {"tank": TANKS[(i + step) % 200]})]:
-            amended = call("ann", "POST", f"{path}/{action}", {**body, "reason": LONGEST_TEXT})
-            call("sam", "POST", f"{path}/approve", {"litres": 1, "tank": amended["tank"]})
+        for action, fields in [("correct", {"litres": 1}), ("move", {"tank": ALL_TANKS[(i + step) % 200]})]:
+            amended = amend(number, action, **fields)
+            approve(number, litres=1, tank=amended["tank"])
 
 
 def timed(what, *request):
@@ -34,23 +30,15 @@ def timed(what, *request):
 
 server = start()
 try:
-    for name in TANKS:
-        call("sam", "POST", "/tanks", {"name": name, "chemical": "x" * 100, "opening_stock": 50, "tolerance": 0}, 201)
+    for name in ALL_TANKS:
+        add_tank(name, 50, tolerance=0)
     call("ann", "POST", "/shifts", status=201)
-    with ThreadPoolExecutor(16) as pool:
-        list(pool.map(add_loss, range(10_000)))
-    local.connection = None  # It may have been closed while it was idle.
-
-    for name in TANKS:
-        call("ann", "POST", "/shifts/1/entries", {"kind": "dip", "tank": name, "litres": 0}, 201)
+    in_parallel(add_loss, range(10_000))
+    for name in ALL_TANKS:
+        record("dip", name, 0)
 
     # The store ends a page early when its entries are this large.
-    moves, cursor = [], ""
-    while cursor is not None:
-        page = call("bo", "GET", f"/shifts/1/entries?limit=200&from={cursor}")
-        moves += [len(entry["moves"]) for entry in page["entries"]]
-        cursor = page["next"]
-    assert moves == [10] * 10_000 + [0] * 200
+    assert [len(entry["moves"]) for entry in all_entries(1)] == [10] * 10_000 + [0] * 200
 
     shift = timed("reading the shift", "bo", "GET", "/shifts/1")
     assert [(tank["lost"], tank["verdict"]) for tank in shift["tanks"]] == [(50, "balanced")] * 200

@@ -7,21 +7,21 @@ from concurrent.futures import ThreadPoolExecutor
 from pathlib import Path
 
 sys.path.append(str(Path(__file__).parent.parent / "test"))
-from served import call, start
+from plant import ALL_TANKS, LONGEST_CHEMICAL, add_tank, approve, record
+from served import call, in_parallel, start
 
 SHIFTS = 3 * 3653
-TANKS = [f"{i:040}" for i in range(20)]
+TANKS = ALL_TANKS[:20]
 OPENING = 1_000_000
 
 
 def work(shift, tank):
     """Each shift doses 10 litres, spills 3 from the first tank, and leaks 1 that nobody records."""
-    path = f"/shifts/{shift}/entries"
-    call("ann", "POST", path, {"kind": "dose", "tank": tank, "litres": 10}, 201)
+    record("dose", tank, 10, shift)
     if spilled(tank):
-        loss = call("ann", "POST", path, {"kind": "loss", "tank": tank, "litres": 3, "note": "Spill"}, 201)
-        call("sam", "POST", f"{path}/{loss['number']}/approve", {"litres": 3})
-    call("ann", "POST", path, {"kind": "dip", "tank": tank, "litres": stock_after(shift, tank)}, 201)
+        loss = record("loss", tank, 3, shift, note="Spill")
+        approve(loss["number"], shift, litres=3)
+    record("dip", tank, stock_after(shift, tank), shift)
 
 
 def spilled(tank):
@@ -41,7 +41,7 @@ def check_account(query, first, last):
     assert account["tanks"] == [
         {
             "name": tank,
-            "chemical": "x" * 100,
+            "chemical": LONGEST_CHEMICAL,
             "shifts": shifts,
             "opening_stock": stock_after(first - 1, tank),
             "delivered": 0,
@@ -58,7 +58,7 @@ def check_account(query, first, last):
 server = start()
 try:
     for name in TANKS:
-        call("sam", "POST", "/tanks", {"name": name, "chemical": "x" * 100, "opening_stock": OPENING, "tolerance": 1}, 201)
+        add_tank(name, OPENING, tolerance=1)
     call("ann", "POST", "/shifts", status=201)
     with ThreadPoolExecutor(20) as pool:
         for shift in range(1, SHIFTS + 1):
@@ -73,8 +73,7 @@ try:
     print(f"ten years took {check_account('', 1, SHIFTS):.3f} s")
     since, until = (call("bo", "GET", f"/shifts/{shift}")["accepted"]["at"] for shift in [5000, 5090])
     print(f"a month took {check_account(f'?since={since}&until={until}', 5000, 5089):.3f} s")
-    with ThreadPoolExecutor(16) as pool:
-        slowest = max(pool.map(lambda _: check_account("", 1, SHIFTS), range(64)))
+    slowest = max(in_parallel(lambda _: check_account("", 1, SHIFTS), range(64)))
     print(f"with 16 callers at once, the slowest took {slowest:.3f} s")
 finally:
     server.kill()

@@ -6,11 +6,12 @@ import socket
 import subprocess
 import threading
 import time
+from concurrent.futures import ThreadPoolExecutor
 
 PORT = int(os.environ["PORT"])
 TOKENS = {name: f"token-of-{name}-for-the-tests" for name in ["sam", "ann", "bo"]}
 SETTINGS = {"TOKENS": ",".join(f"{n}:{t}" for n, t in TOKENS.items()), "SUPERVISORS": "sam"}
-local = threading.local()
+_local = threading.local()
 
 
 def launch(**overrides):
@@ -23,7 +24,7 @@ def start():
     while server.poll() is None:
         try:
             socket.create_connection(("127.0.0.1", PORT)).close()
-            local.connection = None
+            _local.connection = None
             return server
         except ConnectionRefusedError:
             time.sleep(0.05)
@@ -32,13 +33,21 @@ def start():
 
 def call(who, method, path, body=None, status=200, key=None):
     """Returns the JSON of a response that has to have this status."""
-    if getattr(local, "connection", None) is None:
-        local.connection = http.client.HTTPConnection("127.0.0.1", PORT, timeout=60)
+    if getattr(_local, "connection", None) is None:
+        _local.connection = http.client.HTTPConnection("127.0.0.1", PORT, timeout=60)
     headers = {"Content-Type": "application/json", "Authorization": f"Bearer {TOKENS[who]}"}
     if key is not None:
         headers["Idempotency-Key"] = key
-    local.connection.request(method, path, None if body is None else json.dumps(body), headers)
-    response = local.connection.getresponse()
+    _local.connection.request(method, path, None if body is None else json.dumps(body), headers)
+    response = _local.connection.getresponse()
     text = response.read()
     assert response.status == status, (method, path, response.status, text)
     return json.loads(text)
+
+
+def in_parallel(function, items):
+    """Returns the function's result for each item, with 16 callers at once."""
+    with ThreadPoolExecutor(16) as pool:
+        results = list(pool.map(function, items))
+    _local.connection = None  # The server may have closed this thread's while it was idle.
+    return results

@@ -1,17 +1,8 @@
 #!/usr/bin/env python3
 # Uses up the corrections and moves of a full shift's closing dip, on the built server, which is the
 # owner's own case. Then hands the shift over as README.md says to.
-from concurrent.futures import ThreadPoolExecutor
-
-from served import call, local, start
-
-
-def record(shift, kind, tank, litres):
-    return call("ann", "POST", f"/shifts/{shift}/entries", {"kind": kind, "tank": tank, "litres": litres}, 201)
-
-
-def amend(number, action, status=200, **body):
-    return call("ann", "POST", f"/shifts/1/entries/{number}/{action}", {**body, "reason": "Misread"}, status)
+from plant import add_tank, amend, record
+from served import call, in_parallel, start
 
 
 def expect_no_advice(refusal, code):
@@ -21,20 +12,18 @@ def expect_no_advice(refusal, code):
 
 server = start()
 try:
-    for name, stock in [("alum-1", 1000), ("alum-2", 800)]:
-        call("sam", "POST", "/tanks", {"name": name, "chemical": "Alum", "opening_stock": stock, "tolerance": 5}, 201)
+    add_tank("alum-1", 1000, tolerance=5)
+    add_tank("alum-2", 800, tolerance=5)
     call("ann", "POST", "/shifts", status=201)
-    with ThreadPoolExecutor(16) as pool:
-        list(pool.map(lambda _: record(1, "dose", "alum-1", 0), range(9_999)))
-    local.connection = None  # It may have been closed while it was idle.
+    in_parallel(lambda _: record("dose", "alum-1", 0), range(9_999))
 
     # There's room for one more entry, so this advice is good.
     for _ in range(10):
         amend(1, "correct", litres=0)
     assert amend(1, "correct", 409, litres=0)["message"] == "Void this entry, and make a new one."
 
-    record(1, "dip", "alum-2", 800)
-    assert record(1, "dip", "alum-1", 900)["number"] == 10_001
+    record("dip", "alum-2", 800)
+    assert record("dip", "alum-1", 900)["number"] == 10_001
     for _ in range(10):
         amend(10_001, "correct", litres=900)
     for tank in ["alum-2", "alum-1"] * 5:
@@ -51,8 +40,8 @@ try:
     call("sam", "PATCH", "/tanks/alum-1", {"tolerance": 100})
     assert call("bo", "POST", "/shifts/1/handovers/1/accept")["tanks"][0]["opening_stock"] == 900
 
-    record(2, "dip", "alum-1", 1000)
-    record(2, "dip", "alum-2", 800)
+    record("dip", "alum-1", 1000, shift=2)
+    record("dip", "alum-2", 800, shift=2)
     call("bo", "POST", "/shifts/2/handovers", {"to": "ann"}, 201)
     call("ann", "POST", "/shifts/2/handovers/1/accept")
     call("sam", "PATCH", "/tanks/alum-1", {"tolerance": 5})
